@@ -1,0 +1,28 @@
+# Notes
+
+## Open questions about the spec
+- **Is this the authors' old function?** None was supplied, so legacy/old_sight.py was written from
+  the spec's description, as Bresenham's line. If theirs differs, it should replace that file.
+- **Does "partly hidden" agree with an old "sees"?** The old function only says yes or no. Here a
+  partly hidden piece counts as seen, so an old "sees" is wrong only if the target is hidden, and
+  an old "can't see" is wrong if even one line is clear.
+- **Which examples are printed in the rulebook?** The maps don't say, so every pair of open squares
+  counts as an example.
+- **Does a line that grazes the corner of a single wall get past it?** Here it does.
+- **Is a corner that's wedged between two diagonal walls in sight?** Here it is from the target's
+  own side of those walls, and isn't from the far side.
+
+## Rules that must always hold
+1. Rotating or mirroring a map never changes a new ruling.
+2. No sight line passes between two walls that touch at a corner, or through a wall. Nothing else
+   blocks one.
+3. Each ruling lists its four lines as clear or blocked, and follows from them: visible if all are
+   clear, hidden if none is, and otherwise partly hidden.
+4. Whenever one piece sees another that can't see it back, under either rule, that's called one-way.
+5. No pair of squares is skipped: every wrong old ruling is reported, and no right one is called
+   wrong.
+
+## Other rules
+- Only walls block sight. Pieces don't, and no piece stands on a wall.
+- Only the four corner lines count, so a target is hidden even if the middle of its side shows
+  through a slit.
