@@ -1,0 +1,100 @@
+// A map of walls and open squares, and the names of its squares.
+
+// x counts columns from the left, and y counts rows from the top. Both start at 0.
+pub data Square { x: Size, y: Size }
+
+// A rectangle of squares. `walls[y][x]` is true for a wall.
+pub type Board { walls: List<List<Bool>> }
+
+pub type BadMap =
+  | empty
+  | unknown_mark(line: Int, mark: Char)
+  | uneven_row(line: Int, width: Int, expected: Int)
+
+pub BadMap is Shown {
+  fn text(self) -> Text {
+    match self {
+      :empty => "the map has no squares"
+      :unknown_mark(line, mark) => "line {line} has '{mark}', but a square is '#' or '.'"
+      :uneven_row(line, width, expected) =>
+        "line {line} has {width.with_noun("square", "squares")}, but line 1 has {expected}"
+    }
+  }
+}
+
+// Reads a line for each row, with `#` for a wall and `.` for an open square. A byte-order mark,
+// spaces at the end of a line and blank lines at the end of the text are ignored.
+pub fn Board.parse(text: Str) -> Board {
+  var walls = List<List<Bool>>()
+  for y, line in text.trim_prefix("\u{feff}").trim_end().lines() {
+    row = parse_row(line.trim_end(), y + 1)
+    if walls.first() is some(first) and row.size != first.size {
+      fail BadMap.uneven_row(y + 1, row.size, first.size)
+    }
+
+    walls.push(row)
+  }
+
+  if walls.is_empty() { fail BadMap.empty }
+  Board { walls }
+}
+
+fn parse_row(marks: Str, line: Int) -> List<Bool> {
+  var row = List<Bool>()
+  for mark in marks.chars {
+    if mark is not '#' | '.' { fail BadMap.unknown_mark(line, mark) }
+    row.push(mark == '#')
+  }
+
+  row
+}
+
+pub fn Board.width(self) -> Size { @walls[0].size }
+pub fn Board.height(self) -> Size { @walls.size }
+pub fn Board.has(self, square: Square) -> Bool { square.x < @width() and square.y < @height() }
+
+// There are no walls beyond the map's edge.
+pub fn Board.is_wall(self, x: Int, y: Int) -> Bool {
+  0 <= y < @walls.size and 0 <= x < @walls[y].size and @walls[y][x]
+}
+
+// The squares that a piece can stand on, in reading order.
+pub fn Board.open_squares(self) -> List<Square> {
+  var squares = List<Square>()
+  for y, row in @walls {
+    for x, is_wall in row {
+      if not is_wall { squares.push(Square { x, y }) }
+    }
+  }
+
+  squares
+}
+
+// The map's rows, as they're written in a file.
+pub fn Board.rows(self) -> List<Text> {
+  @walls.map(row => row.map(is_wall => if is_wall { "#" } else { "." }).join(""))
+}
+
+// Columns are lettered as in a spreadsheet: A to Z, and then AA, AB and so on.
+pub fn column_name(x: Size) -> Text {
+  letter = Char(u8('A') + u8(x % 26))
+  if x < 26 { "{letter}" } else { "{column_name(x / 26 - 1)}{letter}" }
+}
+
+// The top left square is A1.
+pub Square is Shown {
+  fn text(self) -> Text { "{column_name(@x)}{@y + 1}" }
+}
+
+// Reads a name such as C4 or c4.
+pub fn Square.from_name(name: Str) -> Square? {
+  digits_start = try name.bytes.find_where(byte => not byte.is_letter())
+  var column = 0
+  for letter in name.bytes[..digits_start] {
+    column = try column.checked_mul(26)
+    column = try column.checked_add(Int(letter.lower_ascii() - 'a') + 1)
+  }
+
+  row = try Size.of(try name.bytes[digits_start..].parse_digits(10))
+  Square { x: try Size.of(column - 1), y: try Size.of(row - 1) }
+}
