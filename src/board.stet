@@ -4,7 +4,7 @@
 pub data Square { x: Size, y: Size }
 
 // A rectangle of squares. `walls[y][x]` is true for a wall.
-pub type Board { walls: List<List<Bool>> }
+pub type Board { pub readonly walls: List<List<Bool>> }
 
 pub type BadMap =
   | empty

@@ -1,5 +1,7 @@
 // Exact sight lines, from the center of one square to a corner of another.
 import ./board { Board, Square }
+import ./geometry
+import ./proofs/walk
 
 // `right` and `down` lead to a corner from its square's top left.
 pub table Corner | right: Int | down: Int | title: Str {
@@ -21,6 +23,8 @@ pub fn Line.drop(self) -> Int { 2 * (@target.y + @corner.down - @viewer.y) - 1 }
 
 // Follows the line from the viewer through each square that it enters. Returns none if it's clear.
 pub fn Line.first_obstacle(self, board: Board) -> Obstacle? {
+  claim (result is none) == geometry.is_clear(board, self)
+
   run = @run()
   drop = @drop()
   step_x = run.sign()
@@ -30,6 +34,12 @@ pub fn Line.first_obstacle(self, board: Board) -> Obstacle? {
   // How far it is from the viewer to this square's far sides, in half squares.
   var reach_x = 1, reach_y = 1
   loop {
+    invariant reach_x == 2 * (x - @viewer.x) * step_x + 1 and 1 <= reach_x <= run.abs()
+    invariant reach_y == 2 * (y - @viewer.y) * step_y + 1 and 1 <= reach_y <= drop.abs()
+    invariant geometry.enters(self, x, y)
+    invariant walk.is_clear_before(board, self, x, y)
+
+    proof walk.leave_square(self, x, y, reach_x, reach_y)
     if board.is_wall(x, y) { return :wall(Square { x, y }) }
 
     // The rest of the line is inside the target, so walls behind the target can't block it.

@@ -1,0 +1,67 @@
+// What it means for a line to be clear, as plain geometry. Only claims use this module.
+//
+// Offsets are in half squares from the viewer's center, so a square's center has even ones and a
+// grid point has odd ones. The grid point (x, y) is the top left corner of the square (x, y).
+import ./board { Board }
+import ./lines { Line }
+
+pub spec fn is_clear(board: Board, line: Line) -> Bool {
+  every x: Int, y: Int {
+    not hits_wall(board, line, x, y) and not hits_gap(board, line, x, y)
+  }
+}
+
+pub spec fn hits_wall(board: Board, line: Line, x: Int, y: Int) -> Bool {
+  has_wall(board, x, y) and enters(line, x, y)
+}
+
+// A line that has crossed its target to end at the far corner doesn't pass between what's behind.
+pub spec fn hits_gap(board: Board, line: Line, x: Int, y: Int) -> Bool {
+  has_gap(board, x, y)
+    and touches(line, x, y)
+    and not (x == end_x(line) and y == end_y(line) and enters(line, line.target.x, line.target.y))
+}
+
+pub spec fn has_wall(board: Board, x: Int, y: Int) -> Bool {
+  0 <= y < board.walls.size and 0 <= x < board.walls[y].size and board.walls[y][x]
+}
+
+// Two diagonal walls touch at this grid point.
+pub spec fn has_gap(board: Board, x: Int, y: Int) -> Bool {
+  (has_wall(board, x - 1, y - 1) and has_wall(board, x, y))
+    or (has_wall(board, x, y - 1) and has_wall(board, x - 1, y))
+}
+
+pub spec fn end_x(line: Line) -> Int {
+  line.target.x + if line.corner is :top_right | :bottom_right { 1 } else { 0 }
+}
+
+pub spec fn end_y(line: Line) -> Int {
+  line.target.y + if line.corner is :bottom_left | :bottom_right { 1 } else { 0 }
+}
+
+pub spec fn run(line: Line) -> Int { 2 * (end_x(line) - line.viewer.x) - 1 }
+pub spec fn drop(line: Line) -> Int { 2 * (end_y(line) - line.viewer.y) - 1 }
+
+// The line goes inside this square, and doesn't just graze it.
+pub spec fn enters(line: Line, x: Int, y: Int) -> Bool {
+  crosses(run(line), drop(line), 2 * (x - line.viewer.x), 2 * (y - line.viewer.y))
+}
+
+// This grid point is on the line.
+pub spec fn touches(line: Line, x: Int, y: Int) -> Bool {
+  meets(run(line), drop(line), 2 * (x - line.viewer.x) - 1, 2 * (y - line.viewer.y) - 1)
+}
+
+// The line is level with the square in both directions, and has corners of it on both sides.
+pub spec fn crosses(run: Int, drop: Int, right: Int, down: Int) -> Bool {
+  is_within(right, run)
+    and is_within(down, drop)
+    and (run * down - drop * right).abs() < run.abs() + drop.abs()
+}
+
+pub spec fn meets(run: Int, drop: Int, right: Int, down: Int) -> Bool {
+  is_within(right, run) and is_within(down, drop) and run * down == drop * right
+}
+
+pub spec fn is_within(offset: Int, end: Int) -> Bool { 0 <= offset <= end or end <= offset <= 0 }
