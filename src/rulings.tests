@@ -55,3 +55,34 @@ test "a piece is visible if no wall is in the rectangle that it spans with the v
     }
   }
 }
+
+fn mirrored(board: Board) -> Board {
+  Board.parse(board.rows().map(row => row.bytes.reversed().utf8_lossy()).join("\n"))
+}
+
+// A quarter turn clockwise.
+fn rotated(board: Board) -> Board {
+  rows = board.rows().reversed()
+  Board.parse(
+    List.filled_by(board.width(), x => rows.map(row => row[x..x + 1]).join("")).join("\n")
+  )
+}
+
+// These two moves make all eight.
+test "rotating or mirroring a map changes no verdict" (map: AnyMap) {
+  board = map.board()
+  mirror = mirrored(board)
+  turned = rotated(board)
+  for a in board.open_squares() {
+    for b in board.open_squares() {
+      expected = Ruling(board, a, b).verdict()
+      mirror_a = Square { x: board.width() - 1 - a.x, y: a.y }
+      mirror_b = Square { x: board.width() - 1 - b.x, y: b.y }
+      expect Ruling(mirror, mirror_a, mirror_b).verdict() == expected
+
+      turned_a = Square { x: board.height() - 1 - a.y, y: a.x }
+      turned_b = Square { x: board.height() - 1 - b.y, y: b.x }
+      expect Ruling(turned, turned_a, turned_b).verdict() == expected
+    }
+  }
+}
