@@ -19,3 +19,10 @@ test "it can depend on which piece is looking" {
   expect OldRule.judge([".#.", "..."], at("A1"), [at("C2")])
     == [OldPair { first_sees: false, second_sees: true }]
 }
+
+test "its steps show the wall that stopped it, or the gap that it slipped through" {
+  steps = OldRule.steps(at("A1"), at("C3"))
+  expect obstacle_on(steps, Board.parse(".#.\n...\n...")) is none
+  expect obstacle_on(steps, Board.parse("...\n..#\n.#.")) == :gap(at("C2"), at("B3"))
+  expect obstacle_on(steps, Board.parse(".#.\n##.\n...")) == :wall(at("B2"))
+}

@@ -1,0 +1,77 @@
+// These run the real main, and the real Python function, on a simulated machine.
+import server/scenarios { CommandResult, run_command }
+
+fn with_maps(scene: fn()) {
+  scenarios.run(
+    main,
+    autostart: false,
+    files: [
+      ("gap", ".#\n#.\n"),
+      ("pillar", ".#...\n.....\n"),
+      ("ragged", "...\n..\n"),
+      ("lettered", ".x\n"),
+      ("empty", ""),
+    ],
+    scene,
+  )
+}
+
+fn refusal(message: Str) -> CommandResult {
+  CommandResult { exit_code: 2, stderr: "sight: {message}\n" }
+}
+
+test "a pair's rulings list each line, and what the old rule said" with scenarios {
+  with_maps(() => {
+    expect run_command("pair gap a1 B2") == CommandResult {
+      stdout: """
+        A1 and B2: needs correcting
+          From A1, B2 is hidden.
+            top left: blocked where B1 and A2 touch
+            top right: blocked by B1
+            bottom left: blocked by A2
+            bottom right: blocked where B1 and A2 touch
+            old rule: sees, slipping between B1 and A2 (wrong)
+          From B2, A1 is hidden.
+            top left: blocked where A2 and B1 touch
+            top right: blocked by B1
+            bottom left: blocked by A2
+            bottom right: blocked where A2 and B1 touch
+            old rule: sees, slipping between A2 and B1 (wrong)
+
+        """,
+    }
+  })
+}
+
+test "a one-way sighting is named, with the rule that it's under" with scenarios {
+  with_maps(() => {
+    expect run_command("pair pillar A1 C2").stdout.lines()[..3] == [
+      "A1 and C2: needs correcting",
+      "  One-way under the old rule: C2 sees A1, but isn't seen back.",
+      "  From A1, C2 is partly hidden.",
+    ]
+    expect run_command("pair pillar A1 E2").stdout.lines()[..3] == [
+      "A1 and E2: needs correcting",
+      "  One-way under the new rule: E2 sees A1, but isn't seen back.",
+      "  From A1, E2 is hidden.",
+    ]
+    expect run_command("pair pillar A2 E2").stdout.lines()[..2]
+      == ["A2 and E2: the old rulings stand", "  From A2, E2 is visible."]
+  })
+}
+
+test "a bad map or square is refused" with scenarios {
+  with_maps(() => {
+    expect run_command("pair lost A1 B1") == refusal("lost: no such file or folder")
+    expect run_command("pair empty A1 B1") == refusal("empty: the map has no squares")
+    expect run_command("pair ragged A1 B1")
+      == refusal("ragged: line 2 has 2 squares, but line 1 has 3")
+    expect run_command("pair lettered A1 B1")
+      == refusal("lettered: line 1 has 'x', but a square is '#' or '.'")
+    expect run_command("pair gap A1 2B") == refusal("'2B' isn't the name of a square, such as C4")
+    expect run_command("pair gap A1 C1") == refusal("C1 is off the map, which ends at B2")
+    expect run_command("pair gap A3 A1") == refusal("A3 is off the map, which ends at B2")
+    expect run_command("pair gap A1 B1") == refusal("B1 is a wall")
+    expect run_command("pair gap A1 a1") == refusal("both pieces are on A1")
+  })
+}

@@ -1,0 +1,65 @@
+// Puts rulings into words.
+import ./board { Board }
+import ./lines { Corner, Obstacle }
+import ./old_rule { OldRule }
+import ./pairs { OneWay, Pair, View }
+import ./rulings { Ruling }
+
+pub fn pair_text(board: Board, pair: Pair) -> Text {
+  var text = "{pair_title(pair)}\n"
+  for note in one_way_notes(pair) { text.add("  {note}\n") }
+  for view in [pair.forward, pair.back] {
+    text.add("  {view_title(view.ruling)}\n")
+    for detail in view_details(board, view) { text.add("    {detail}\n") }
+  }
+
+  text
+}
+
+pub fn pair_title(pair: Pair) -> Text {
+  outcome = if pair.needs_correcting() { "needs correcting" } else { "the old rulings stand" }
+  "{pair.first()} and {pair.second()}: {outcome}"
+}
+
+pub fn one_way_notes(pair: Pair) -> List<Text> {
+  var notes = List<Text>()
+  if pair.old_one_way() is some(sighting) { notes.push(one_way_note("old", sighting)) }
+  if pair.new_one_way() is some(sighting) { notes.push(one_way_note("new", sighting)) }
+  notes
+}
+
+fn one_way_note(rule: Str, sighting: OneWay) -> Text {
+  "One-way under the {rule} rule: {sighting.seer} sees {sighting.seen}, but isn't seen back."
+}
+
+pub fn view_title(ruling: Ruling) -> Text {
+  "From {ruling.viewer}, {ruling.target} is {ruling.verdict().title}."
+}
+
+// A line of text for each of the four sight lines, and then one for the old ruling.
+pub fn view_details(board: Board, view: View) -> List<Text> {
+  var details =
+    Corner.all.map(corner => "{corner.title}: {line_outcome(view.ruling.obstacle(corner))}")
+  details.push("old rule: {old_outcome(board, view)}")
+  details
+}
+
+fn line_outcome(obstacle: Obstacle?) -> Text {
+  match obstacle {
+    none => "clear"
+    some(:wall(wall)) => "blocked by {wall}"
+    some(:gap(one, other)) => "blocked where {one} and {other} touch"
+  }
+}
+
+fn old_outcome(board: Board, view: View) -> Text {
+  steps = OldRule.steps(view.ruling.viewer, view.ruling.target)
+  answer = if view.old_sees { "sees" } else { "can't see" }
+  reason: Text = match old_rule.obstacle_on(steps, board) {
+    none => ""
+    some(:wall(wall)) => ", stepping on {wall}"
+    some(:gap(one, other)) => ", slipping between {one} and {other}"
+  }
+
+  "{answer}{reason} ({if view.is_old_wrong() { "wrong" } else { "agrees" }})"
+}
