@@ -1,17 +1,27 @@
+// sight compare MAP... [--summary]
 // sight pair MAP FIRST SECOND
 import cli
 import io
+import printf
 import system
 import ./board { Board, Square }
 import ./pairs { Pair }
 import ./report
+import ./surveys { Survey }
 
 // Rules on who can see whom, and checks the rulebook's old rulings. A map is a text file with #
 // for a wall and . for an open square. Its top left square is A1.
 data Options { command: Command }
 
 type Command =
+  | compare(maps: Maps, Compare)  // compare the old and new rules on every pair of squares
   | pair(map: cli.File, first: Text, second: Text)  // rule on two squares, such as A1 C2
+
+type Maps = List<cli.File> where it.size > 0
+
+data Compare {
+  summary: Bool,  // print only each map's totals
+}
 
 Options is cli.Cli { command as "COMMAND" }
 
@@ -46,8 +56,22 @@ fn rule_on_pair(map: cli.File, first_name: Str, second_name: Str) {
   io.with_stdout(add => add(report.pair_text(board, pair)))
 }
 
+fn compare(maps: [cli.File], options: Compare) {
+  // A mistake in the last map is found before any time is spent on the first.
+  boards = maps.map(map => read_map(map))
+  io.with_stdout(
+    add => for at, board in boards {
+      survey = Survey(board)
+      if at > 0 { add("\n") }
+      report.write_summary(printf.replace_control_chars("{maps[at]}"), survey, add)
+      if not options.summary { report.write_pairs(board, survey, add) }
+    }
+  )
+}
+
 fn run(command: Command) {
   match command {
+    :compare(maps, options) => compare(maps, options)
     :pair(map, first, second) => rule_on_pair(map, first, second)
   }
 }

@@ -75,3 +75,46 @@ test "a bad map or square is refused" with scenarios {
     expect run_command("pair gap A1 a1") == refusal("both pieces are on A1")
   })
 }
+
+test "each map gets its own totals" with scenarios {
+  with_maps(() => {
+    expect run_command("compare gap pillar --summary") == CommandResult {
+      stdout: """
+        # gap
+        Pairs of open squares: 1
+        Need correcting: 1
+        One-way under the old rule: 0
+        One-way under the new rule: 0
+
+        # pillar
+        Pairs of open squares: 36
+        Need correcting: 4
+        One-way under the old rule: 2
+        One-way under the new rule: 2
+
+        """,
+    }
+  })
+}
+
+test "a comparison gives the whole ruling on each pair that it found" with scenarios {
+  with_maps(() => {
+    expect run_command("compare pillar").stdout
+      == [
+        run_command("compare pillar --summary").stdout,
+        "## Where the old ruling depended on which piece was looking\n",
+        run_command("pair pillar A1 C2").stdout,
+        run_command("pair pillar C1 A2").stdout,
+        "## Other pairs that need correcting\n",
+        run_command("pair pillar A1 D2").stdout,
+        run_command("pair pillar A1 E2").stdout,
+      ].join("\n")
+  })
+}
+
+test "one bad map stops the comparison before it prints anything" with scenarios {
+  with_maps(() => {
+    expect run_command("compare gap empty") == refusal("empty: the map has no squares")
+    expect run_command("compare").exit_code == 2
+  })
+}

@@ -1,9 +1,39 @@
 // Puts rulings into words.
+import io
 import ./board { Board }
 import ./lines { Corner, Obstacle }
 import ./old_rule { OldRule }
 import ./pairs { OneWay, Pair, View }
 import ./rulings { Ruling }
+import ./surveys { Survey }
+
+pub const old_one_ways_heading = "Where the old ruling depended on which piece was looking"
+pub const other_corrections_heading = "Other pairs that need correcting"
+
+pub fn summary(survey: Survey) -> List<Text> {
+  [
+    "Pairs of open squares: {survey.pair_count.with_commas()}",
+    "Need correcting: {survey.correction_count().with_commas()}",
+    "One-way under the old rule: {survey.old_one_ways.size.with_commas()}",
+    "One-way under the new rule: {survey.new_one_way_count().with_commas()}",
+  ]
+}
+
+pub fn write_summary(name: Str, survey: Survey, add: fn([u8]) fails io.Error) {
+  add("# {name}\n")
+  for line in summary(survey) { add("{line}\n") }
+}
+
+pub fn write_pairs(board: Board, survey: Survey, add: fn([u8]) fails io.Error) {
+  write_section(old_one_ways_heading, board, survey.old_one_ways, add)
+  write_section(other_corrections_heading, board, survey.other_corrections, add)
+}
+
+fn write_section(heading: Str, board: Board, pairs: [Pair], add: fn([u8]) fails io.Error) {
+  if pairs.is_empty() { return }
+  add("\n## {heading}\n")
+  for pair in pairs { add("\n{pair_text(board, pair)}") }
+}
 
 pub fn pair_text(board: Board, pair: Pair) -> Text {
   var text = "{pair_title(pair)}\n"
