@@ -1,10 +1,11 @@
 // sight compare MAP... [--summary]
-// sight pair MAP FIRST SECOND
+// sight pair MAP FIRST SECOND [--draw FILE]
 import cli
 import io
 import printf
 import system
 import ./board { Board, Square }
+import ./drawing
 import ./pairs { Pair }
 import ./report
 import ./surveys { Survey }
@@ -14,16 +15,22 @@ import ./surveys { Survey }
 data Options { command: Command }
 
 type Command =
-  | compare(maps: Maps, Compare)  // compare the old and new rules on every pair of squares
-  | pair(map: cli.File, first: Text, second: Text)  // rule on two squares, such as A1 C2
+  | compare(maps: Maps, CompareOptions)  // compare the old and new rules on every pair of squares
+  // rule on two squares, such as A1 C2
+  | pair(map: cli.File, first: Text, second: Text, PairOptions)
 
 type Maps = List<cli.File> where it.size > 0
 
-data Compare {
+data CompareOptions {
   summary: Bool,  // print only each map's totals
 }
 
+data PairOptions {
+  draw: cli.File?,  // save a drawing of both views, as SVG
+}
+
 Options is cli.Cli { command as "COMMAND" }
+PairOptions is cli.Cli { draw as "--draw FILE" }
 
 // A map or a square that can't be used.
 type BadInput { message: Text }
@@ -46,17 +53,25 @@ fn find_square(board: Board, name: Str) -> Square {
   square
 }
 
-fn rule_on_pair(map: cli.File, first_name: Str, second_name: Str) {
+fn protect_map(map: cli.File, output: cli.File?) {
+  if output is some(file) and io.is_same_file(map.path(), file.path()) {
+    fail BadInput { message: "the drawing would overwrite the map {map}" }
+  }
+}
+
+fn rule_on_pair(map: cli.File, first_name: Str, second_name: Str, options: PairOptions) {
   board = read_map(map)
+  protect_map(map, options.draw)
   first = find_square(board, first_name)
   second = find_square(board, second_name)
   if first == second { fail BadInput { message: "both pieces are on {first}" } }
 
   pair = Pair.judge(board, first, second)
+  if options.draw is some(file) { io.save(file.path(), drawing.figure(board, pair).xml()) }
   io.with_stdout(add => add(report.pair_text(board, pair)))
 }
 
-fn compare(maps: [cli.File], options: Compare) {
+fn compare(maps: [cli.File], options: CompareOptions) {
   // A mistake in the last map is found before any time is spent on the first.
   boards = maps.map(map => read_map(map))
   io.with_stdout(
@@ -72,7 +87,7 @@ fn compare(maps: [cli.File], options: Compare) {
 fn run(command: Command) {
   match command {
     :compare(maps, options) => compare(maps, options)
-    :pair(map, first, second) => rule_on_pair(map, first, second)
+    :pair(map, first, second, options) => rule_on_pair(map, first, second, options)
   }
 }
 

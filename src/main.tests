@@ -1,5 +1,5 @@
 // These run the real main, and the real Python function, on a simulated machine.
-import server/scenarios { CommandResult, run_command }
+import server/scenarios { CommandResult, read_file, run_command }
 
 fn with_maps(scene: fn()) {
   scenarios.run(
@@ -116,5 +116,16 @@ test "one bad map stops the comparison before it prints anything" with scenarios
   with_maps(() => {
     expect run_command("compare gap empty") == refusal("empty: the map has no squares")
     expect run_command("compare").exit_code == 2
+  })
+}
+
+test "a pair can be drawn, but not over its map" with scenarios {
+  with_maps(() => {
+    expect run_command("pair gap A1 B2 --draw gap.svg") == run_command("pair gap A1 B2")
+    expect read_file("gap.svg") is some(svg) and svg.contains("From B2, A1 is hidden.")
+    expect run_command("pair gap A1 B2 --draw ./gap")
+      == refusal("the drawing would overwrite the map gap")
+    expect read_file("gap") == ".#\n#.\n"
+    expect run_command("pair gap A1 B2 --draw lost/gap.svg").exit_code == 1
   })
 }
