@@ -1,13 +1,13 @@
-// sight compare MAP... [--summary]
+// sight compare MAP... [--summary] [--draw FILE]
 // sight pair MAP FIRST SECOND [--draw FILE]
 import cli
 import io
-import printf
 import system
 import ./board { Board, Square }
 import ./drawing
 import ./pairs { Pair }
 import ./report
+import ./sheet
 import ./surveys { Survey }
 
 // Rules on who can see whom, and checks the rulebook's old rulings. A map is a text file with #
@@ -22,7 +22,8 @@ type Command =
 type Maps = List<cli.File> where it.size > 0
 
 data CompareOptions {
-  summary: Bool,  // print only each map's totals
+  summary: Bool,    // print only each map's totals
+  draw: cli.File?,  // save drawings of the pairs that need correcting, as an HTML page
 }
 
 data PairOptions {
@@ -30,6 +31,7 @@ data PairOptions {
 }
 
 Options is cli.Cli { command as "COMMAND" }
+CompareOptions is cli.Cli { draw as "--draw FILE" }
 PairOptions is cli.Cli { draw as "--draw FILE" }
 
 // A map or a square that can't be used.
@@ -74,14 +76,12 @@ fn rule_on_pair(map: cli.File, first_name: Str, second_name: Str, options: PairO
 fn compare(maps: [cli.File], options: CompareOptions) {
   // A mistake in the last map is found before any time is spent on the first.
   boards = maps.map(map => read_map(map))
-  io.with_stdout(
-    add => for at, board in boards {
-      survey = Survey(board)
-      if at > 0 { add("\n") }
-      report.write_summary(printf.replace_control_chars("{maps[at]}"), survey, add)
-      if not options.summary { report.write_pairs(board, survey, add) }
-    }
-  )
+  for map in maps { protect_map(map, options.draw) }
+  surveys = List.filled_by(maps.size, at => Survey("{maps[at]}", boards[at]))
+
+  // The drawing comes first, so that it's saved even if the report's reader stops early.
+  if options.draw is some(file) { io.save_with(file.path(), add => sheet.write(surveys, add)) }
+  io.with_stdout(add => report.write(surveys, options.summary, add))
 }
 
 fn run(command: Command) {

@@ -8,6 +8,7 @@ fn with_maps(scene: fn()) {
     files: [
       ("gap", ".#\n#.\n"),
       ("pillar", ".#...\n.....\n"),
+      ("ledge", ".....\n#....\n##.#.\n"),
       ("ragged", "...\n..\n"),
       ("lettered", ".x\n"),
       ("empty", ""),
@@ -127,5 +128,31 @@ test "a pair can be drawn, but not over its map" with scenarios {
       == refusal("the drawing would overwrite the map gap")
     expect read_file("gap") == ".#\n#.\n"
     expect run_command("pair gap A1 B2 --draw lost/gap.svg").exit_code == 1
+  })
+}
+
+test "the page draws each pair that needs correcting" with scenarios {
+  with_maps(() => {
+    expect run_command("compare gap pillar --draw page.html") == run_command("compare gap pillar")
+    page = read_file("page.html") else panic("no page")
+    expect page.count("<svg") == 5 and page.count("<h1>") == 2 and page.count("<h2>") == 3
+    for pair in ["A1 and B2", "A1 and C2", "C1 and A2", "A1 and D2", "A1 and E2"] {
+      expect page.count("{pair}: needs correcting") == 1
+    }
+
+    expect run_command("compare gap pillar --draw pillar")
+      == refusal("the drawing would overwrite the map pillar")
+  })
+}
+
+test "an old one-way sighting that still stands is reported, and isn't drawn" with scenarios {
+  with_maps(() => {
+    expect run_command("compare ledge --draw page.html").stdout.contains("""
+      A1 and E3: the old rulings stand
+        One-way under the old rule: A1 sees E3, but isn't seen back.
+        One-way under the new rule: A1 sees E3, but isn't seen back.
+      """)
+    page = read_file("page.html") else panic("no page")
+    expect page.count("<svg") == 3 and not page.contains("A1 and E3")
   })
 }

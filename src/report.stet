@@ -1,5 +1,6 @@
 // Puts rulings into words.
 import io
+import printf
 import ./board { Board }
 import ./lines { Corner, Obstacle }
 import ./old_rule { OldRule }
@@ -19,14 +20,15 @@ pub fn summary(survey: Survey) -> List<Text> {
   ]
 }
 
-pub fn write_summary(name: Str, survey: Survey, add: fn([u8]) fails io.Error) {
-  add("# {name}\n")
-  for line in summary(survey) { add("{line}\n") }
-}
-
-pub fn write_pairs(board: Board, survey: Survey, add: fn([u8]) fails io.Error) {
-  write_section(old_one_ways_heading, board, survey.old_one_ways, add)
-  write_section(other_corrections_heading, board, survey.other_corrections, add)
+pub fn write(surveys: [Survey], is_summary: Bool, add: fn([u8]) fails io.Error) {
+  for at, survey in surveys {
+    if at > 0 { add("\n") }
+    add("# {printf.replace_control_chars(survey.name)}\n")
+    for line in summary(survey) { add("{line}\n") }
+    if is_summary { continue }
+    write_section(old_one_ways_heading, survey.board, survey.old_one_ways, add)
+    write_section(other_corrections_heading, survey.board, survey.other_corrections, add)
+  }
 }
 
 fn write_section(heading: Str, board: Board, pairs: [Pair], add: fn([u8]) fails io.Error) {

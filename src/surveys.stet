@@ -5,6 +5,8 @@ import ./pairs { Pair }
 
 // Both lists are in reading order, and no pair is in both.
 pub type Survey {
+  pub readonly name: Text,
+  pub readonly board: Board,
   pub readonly pair_count: Int = 0,
 
   // The pairs whose old ruling depended on which piece was looking, even if it still stands.
@@ -12,10 +14,10 @@ pub type Survey {
   pub readonly other_corrections: List<Pair> = [],
 }
 
-pub fn Survey.new(board: Board) -> Survey {
+pub fn Survey.new(name: Str, board: Board) -> Survey {
   rows = board.rows()
   squares = board.open_squares()
-  var survey = Survey {}
+  var survey = Survey { name, board }
   for at, first in squares {
     seconds = squares[at + 1..]
     for index, said in OldRule.judge(rows, first, seconds) {

@@ -33,7 +33,7 @@ test "a survey finds what the model finds, pair by pair" (map: SmallMap) {
     }
   }
 
-  survey = Survey(board)
+  survey = Survey("map", board)
   expect survey.pair_count == pair_count
   expect survey.correction_count() == corrections
   expect survey.new_one_way_count() == new_one_ways
@@ -42,5 +42,6 @@ test "a survey finds what the model finds, pair by pair" (map: SmallMap) {
 }
 
 test "a map with fewer than two open squares has no pairs" {
-  expect Survey(Board.parse(each("#", ".", "#.#"))) == Survey {}
+  board = Board.parse(each("#", ".", "#.#"))
+  expect Survey("map", board) == Survey { name: "map", board }
 }

@@ -1,0 +1,41 @@
+// A printable page with a figure for each pair that needs correcting.
+import io
+import markup
+import ./board { Board }
+import ./drawing
+import ./pairs { Pair }
+import ./report
+import ./surveys { Survey }
+
+// The page has no wrapping element, so that it can be written a figure at a time.
+const opening: Html = """
+  <!doctype html><meta charset="utf-8"><title>Examples that need correcting</title>
+  <style>
+    body \{ font-family: sans-serif; margin: 2em; }
+    h1, h2 \{ break-after: avoid; }
+    svg \{ max-width: 100%; height: auto; margin: 0 1em 1em 0; border: 1px solid #d0cabb; }
+    svg \{ vertical-align: top; break-inside: avoid; }
+  </style>
+  """
+
+pub fn write(surveys: [Survey], add: fn([u8]) fails io.Error) {
+  add(opening.text())
+  for survey in surveys {
+    totals = report.summary(survey).map(line => list_item(line))
+    heading: Html = "\n<h1>{survey.name}</h1><ul>{totals}</ul>\n"
+    add(heading.text())
+    write_section(report.old_one_ways_heading, survey.board, survey.old_one_ways, add)
+    write_section(report.other_corrections_heading, survey.board, survey.other_corrections, add)
+  }
+}
+
+fn list_item(text: Str) -> Html { "<li>{text}</li>" }
+
+fn write_section(title: Str, board: Board, pairs: [Pair], add: fn([u8]) fails io.Error) {
+  if not pairs.any(pair => pair.needs_correcting()) { return }
+  heading: Html = "<h2>{title}</h2>\n"
+  add(heading.text())
+  for pair in pairs {
+    if pair.needs_correcting() { add(drawing.figure(board, pair).text()) }
+  }
+}
