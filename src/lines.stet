@@ -36,6 +36,8 @@ pub fn Line.first_obstacle(self, board: Board) -> Obstacle? {
   loop {
     invariant reach_x == 2 * (x - @viewer.x) * step_x + 1 and 1 <= reach_x <= run.abs()
     invariant reach_y == 2 * (y - @viewer.y) * step_y + 1 and 1 <= reach_y <= drop.abs()
+
+    // The walk stays on the line, and has missed nothing.
     invariant geometry.enters(self, x, y)
     invariant walk.is_clear_before(board, self, x, y)
 

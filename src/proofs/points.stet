@@ -24,7 +24,6 @@ pub proof fn no_clear_line_goes_through_a_wall(
   stays_within(run(line), 2 * (x - line.viewer.x), part, whole)
   stays_within(drop(line), 2 * (y - line.viewer.y), part, whole)
   passes_near(run(line), drop(line), 2 * (x - line.viewer.x), 2 * (y - line.viewer.y), part, whole)
-  prove enters(line, x, y)
 }
 
 // The walls are at (x, y) and (other_x, other_y), and the line reaches their shared corner before
@@ -50,8 +49,6 @@ pub proof fn no_clear_line_passes_between_diagonal_walls(
   spec down = y + other_y - 2 * line.viewer.y
   stays_within(run(line), right, part, whole)
   stays_within(drop(line), down, part, whole)
-  lines_up(run(line), drop(line), right, down, part, whole)
-  prove touches(line, max(x, other_x), max(y, other_y))
   prove max(x, other_x) != end_x(line)
 }
 
@@ -67,7 +64,6 @@ pub proof fn entering_is_more_than_grazing(line: Line, x: Int, y: Int) {
   claim is_inside(line, part, 2 * width * height, x, y)
 
   prove (down - 1) * width < (right + 1) * height
-  prove (right - 1) * height < (down + 1) * width
   is_between(width, height, right, part)
   is_between(height, width, down, part)
 }
@@ -82,18 +78,11 @@ proof fn passes_near(run: Int, drop: Int, right: Int, down: Int, part: Int, whol
   require (run * part - right * whole).abs() < whole and (drop * part - down * whole).abs() < whole
   claim (run * down - drop * right).abs() < run.abs() + drop.abs()
 
+  // The line's distance from the square's center is made up of the point's two small misses.
   spec miss_x = run * part - right * whole
   spec miss_y = drop * part - down * whole
   prove (run * down - drop * right) * whole == drop * miss_x - run * miss_y
   prove (drop * miss_x).abs() <= drop.abs() * whole
-  prove (run * miss_y).abs() < run.abs() * whole
-}
-
-proof fn lines_up(run: Int, drop: Int, right: Int, down: Int, part: Int, whole: Int) {
-  require whole > 0 and run * part == right * whole and drop * part == down * whole
-  claim run * down == drop * right
-
-  prove (run * down - drop * right) * whole == 0
 }
 
 proof fn is_between(length: Int, other: Int, offset: Int, part: Int) {

@@ -107,13 +107,8 @@ proof fn keeps_clear(turn: Turn, board: Board, line: Line, turned: Board, moved:
   require turn.moves_walls(board, turned) and turn.moves_line(line, moved)
   claim is_clear(board, line) == is_clear(turned, moved)
 
-  spec back = turn.inverse()
-  prove every x: Int, y: Int {
-    if has_wall(turned, x, y) { has_wall(board, back.x(x, y), back.y(x, y)) }
-  }
-
   keeps_blocked(turn, board, line, turned, moved)
-  keeps_blocked(back, turned, moved, board, line)
+  keeps_blocked(turn.inverse(), turned, moved, board, line)
 }
 
 proof fn keeps_blocked(turn: Turn, board: Board, line: Line, turned: Board, moved: Line) {
@@ -135,7 +130,6 @@ proof fn keeps_blocked(turn: Turn, board: Board, line: Line, turned: Board, move
       hits_gap(turned, moved, turn.point_x(x, y), turn.point_y(x, y))
     }
   } by {
-    keeps_shape(turn, line, moved, x, y)
     keeps_shape(turn, line, moved, line.target.x, line.target.y)
   }
 }
@@ -151,10 +145,6 @@ proof fn keeps_shape(turn: Turn, line: Line, moved: Line, x: Int, y: Int) {
   spec down = 2 * (y - line.viewer.y)
   prove run(moved) == turn.right(run(line), drop(line))
   prove drop(moved) == turn.down(run(line), drop(line))
-  prove 2 * (turn.x(x, y) - moved.viewer.x) == turn.right(right, down)
-  prove 2 * (turn.y(x, y) - moved.viewer.y) == turn.down(right, down)
-  prove 2 * (turn.point_x(x, y) - moved.viewer.x) - 1 == turn.right(right - 1, down - 1)
-  prove 2 * (turn.point_y(x, y) - moved.viewer.y) - 1 == turn.down(right - 1, down - 1)
   keeps_offsets(turn, run(line), drop(line), right, down)
   keeps_offsets(turn, run(line), drop(line), right - 1, down - 1)
 }
@@ -166,6 +156,4 @@ proof fn keeps_offsets(turn: Turn, run: Int, drop: Int, right: Int, down: Int) {
   spec new_down = turn.down(right, down)
   claim crosses(run, drop, right, down) == crosses(new_run, new_drop, new_right, new_down)
   claim meets(run, drop, right, down) == meets(new_run, new_drop, new_right, new_down)
-
-  prove (run * down - drop * right).abs() == (new_run * new_down - new_drop * new_right).abs()
 }

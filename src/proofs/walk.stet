@@ -61,8 +61,6 @@ pub proof fn leave_square(line: Line, x: Int, y: Int, reach_x: Int, reach_y: Int
     if time_x <= time_y and touches(line, corner_x, b) {
       if time_x == time_y { b == corner_y } else { not is_ahead(2 * (b - y) - 1, drop(line)) }
     }
-  } by {
-    point_times(line, corner_x, b, reach_x, reach_y)
   }
 
   claim every a: Int {
@@ -86,8 +84,6 @@ proof fn square_times(line: Line, x: Int, y: Int, reach_x: Int, reach_y: Int) {
 
   prove (down - 1) * run(line).abs() < (right + 1) * drop(line).abs()
   prove (right - 1) * drop(line).abs() < (down + 1) * run(line).abs()
-  if down > reach_y { mul_monotonic(reach_y, down - 1, run(line).abs()) }
-  if right > reach_x { mul_monotonic(reach_x, right - 1, drop(line).abs()) }
 }
 
 // The line crosses both grid lines of a point on it at once, and farther grid lines later.
