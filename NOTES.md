@@ -26,3 +26,12 @@
 - Only walls block sight. Pieces don't, and no piece stands on a wall.
 - Only the four corner lines count, so a target is hidden even if the middle of its side shows
   through a slit.
+- A piece isn't paired with itself.
+- An old one-way sighting that the new rule confirms is listed, but isn't drawn or counted as a
+  correction.
+- If each piece sees some of the other, the sighting isn't one-way, even if one sees more.
+- Columns after Z are AA, AB and so on, and a square's name may be in lower case.
+- A map may have CR LF line ends, a byte-order mark, spaces after a row and blank lines at its end.
+- If any map is bad, nothing is printed or drawn for the others.
+- A drawing shows the two pieces' rectangle and one square around it. It replaces any file of its
+  name, unless that's one of the maps.
