@@ -1,11 +1,15 @@
 // These run the real main, and the real Python function, on a simulated machine.
 import server/scenarios { CommandResult, read_file, run_command }
 
+const courtyard: Str = embed "../maps/courtyard.txt"
+const readme: Str = embed "../README.md"
+
 fn with_maps(scene: fn()) {
   scenarios.run(
     main,
     autostart: false,
     files: [
+      ("courtyard", courtyard),
       ("gap", ".#\n#.\n"),
       ("pillar", ".#...\n.....\n"),
       ("ledge", ".....\n#....\n##.#.\n"),
@@ -40,6 +44,16 @@ test "a pair's rulings list each line, and what the old rule said" with scenario
             old rule: sees, slipping between A2 and B1 (wrong)
 
         """,
+    }
+  })
+}
+
+test "the README's example is what the program prints" with scenarios {
+  (_, some(rest)) = readme.cut_text("pair maps/courtyard.txt C4 G5") else panic("no command")
+  example = rest.split_text("\n\n").get(2) else panic("no output")
+  with_maps(() => {
+    expect run_command("pair courtyard C4 G5") == CommandResult {
+      stdout: example.lines().map(line => "{line.trim_prefix("    ")}\n").join(""),
     }
   })
 }

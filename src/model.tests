@@ -1,5 +1,6 @@
 // A slow model of a sight line, written from the rules. It shares no geometry with lines.stet.
 import ./board { Board, Square }
+import ./old_rule { OldRule }
 
 // Tries points along the line from the center of `viewer` to the grid point (end_x, end_y). They're
 // close enough to land on each grid line that it crosses, and between any two of them. Returns the
@@ -36,4 +37,27 @@ pub fn stopping_walls(
   }
 
   []
+}
+
+// Each corner's name, and the way to it from its square's top left.
+pub const corners: List<(Text, Int, Int)> = [
+  ("top left", 0, 0),
+  ("top right", 1, 0),
+  ("bottom left", 0, 1),
+  ("bottom right", 1, 1),
+]
+
+pub fn clear_line_count(board: Board, viewer: Square, target: Square) -> Int {
+  corners.count(((_, right, down)) => {
+    stopping_walls(board, viewer, target, target.x + right, target.y + down).is_empty()
+  })
+}
+
+pub fn sees(board: Board, viewer: Square, target: Square) -> Bool {
+  clear_line_count(board, viewer, target) > 0
+}
+
+// This goes by the old function's steps, so it doesn't rely on `OldRule.judge`.
+pub fn old_sees(board: Board, viewer: Square, target: Square) -> Bool {
+  OldRule.steps(viewer, target).all(step => not board.is_wall(step.x, step.y))
 }

@@ -19,6 +19,9 @@ type Side = Int where 1 <= it <= 8
 // numbers lean toward patterns with few bits.
 pub data AnyMap { width: Side, height: Side, seed: u32, is_crowded: Bool }
 
+// For a test that asks the old function about every pair.
+pub type SmallMap = AnyMap where it.width <= 6 and it.height <= 4
+
 pub fn AnyMap.board(self) -> Board {
   var rng = random.new(@seed), pattern: u64 = 0
   for bit in 0..64 {

@@ -1,20 +1,7 @@
-import ./board { Square }
 import ./model
-import ./samples { AnyMap }
-
-fn model_sees(board: Board, viewer: Square, target: Square) -> Bool {
-  [(0, 0), (1, 0), (0, 1), (1, 1)].any(((right, down)) => {
-    model.stopping_walls(board, viewer, target, target.x + right, target.y + down).is_empty()
-  })
-}
-
-fn old_sees(board: Board, viewer: Square, target: Square) -> Bool {
-  OldRule.steps(viewer, target).all(step => not board.is_wall(step.x, step.y))
-}
+import ./samples { SmallMap }
 
 fn names(pairs: [Pair]) -> List<Text> { pairs.map(pair => "{pair.first()} {pair.second()}") }
-
-type SmallMap = AnyMap where it.width <= 6 and it.height <= 4
 
 test "a survey finds what the model finds, pair by pair" (map: SmallMap) {
   board = map.board()
@@ -23,8 +10,8 @@ test "a survey finds what the model finds, pair by pair" (map: SmallMap) {
   for a in board.open_squares() {
     for b in board.open_squares() {
       if (a.y, a.x) >= (b.y, b.x) { continue }
-      before = (old_sees(board, a, b), old_sees(board, b, a))
-      after = (model_sees(board, a, b), model_sees(board, b, a))
+      before = (model.old_sees(board, a, b), model.old_sees(board, b, a))
+      after = (model.sees(board, a, b), model.sees(board, b, a))
       pair_count += 1
       if before != after { corrections += 1 }
       if after.0 != after.1 { new_one_ways += 1 }

@@ -1,0 +1,69 @@
+// What the report should say, worked out from the model. It shares no code with report.stet.
+import ./board { Board, Square }
+import ./model { old_sees, sees }
+import ./old_rule { OldRule }
+
+// The title, and then any one-way sightings.
+pub fn heading(board: Board, a: Square, b: Square) -> List<Text> {
+  before = (old_sees(board, a, b), old_sees(board, b, a))
+  after = (sees(board, a, b), sees(board, b, a))
+  var lines: List<Text> = [
+    "{a} and {b}: {if before == after { "the old rulings stand" } else { "needs correcting" }}",
+  ]
+  for (rule, (a_sees, b_sees)) in [("old", before), ("new", after)] {
+    if a_sees == b_sees { continue }
+    (seer, seen) = if a_sees { (a, b) } else { (b, a) }
+    lines.push("One-way under the {rule} rule: {seer} sees {seen}, but isn't seen back.")
+  }
+
+  lines
+}
+
+// The verdict, its four lines and the old ruling.
+pub fn view(board: Board, viewer: Square, target: Square) -> List<Text> {
+  verdict = match model.clear_line_count(board, viewer, target) {
+    0 => "hidden"
+    4 => "visible"
+    else => "partly hidden"
+  }
+
+  var lines: List<Text> = ["From {viewer}, {target} is {verdict}."]
+  for (name, right, down) in model.corners {
+    walls = model.stopping_walls(board, viewer, target, target.x + right, target.y + down)
+    lines.push(match walls.sorted_by(wall => (wall.y - viewer.y).abs()) {
+      [] => "{name}: clear"
+      [wall] => "{name}: blocked by {wall}"
+      [near, far, ..] => "{name}: blocked where {near} and {far} touch"
+    })
+  }
+
+  is_right = old_sees(board, viewer, target) == sees(board, viewer, target)
+  lines.push(
+    "old rule: {old_answer(board, viewer, target)} ({if is_right { "agrees" } else { "wrong" }})"
+  )
+  lines
+}
+
+fn old_answer(board: Board, viewer: Square, target: Square) -> Text {
+  steps = OldRule.steps(viewer, target)
+  for step in steps {
+    if board.is_wall(step.x, step.y) { return "can't see, stepping on {step}" }
+  }
+
+  var here = viewer
+  for next in steps {
+    if board.is_wall(next.x, here.y) and board.is_wall(here.x, next.y) {
+      return "sees, slipping between {Square { ..here, x: next.x }} and {Square { ..here, y: next.y }}"
+    }
+
+    here = next
+  }
+
+  "sees"
+}
+
+// All that `sight pair` prints.
+pub fn pair(board: Board, a: Square, b: Square) -> Text {
+  views = [view(board, a, b), view(board, b, a)].map(lines => lines.join("\n    "))
+  (heading(board, a, b) + views).join("\n  ") + "\n"
+}

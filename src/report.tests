@@ -1,0 +1,27 @@
+import ./model_report
+import ./samples { SmallMap, at }
+
+fn old_ruling(map: Str, viewer: Str, target: Str) -> Text {
+  board = Board.parse(map)
+  old_outcome(board, Pair.judge(board, at(viewer), at(target)).forward)
+}
+
+test old_ruling {
+  "...", "A1", "C1"      => "sees (agrees)"
+  ".#.\n...", "C2", "A1" => "sees (agrees)"
+  ".#.", "A1", "C1"      => "can't see, stepping on B1 (agrees)"
+  ".##.", "D1", "A1"     => "can't see, stepping on C1 (agrees)"
+  ".#.\n...", "A1", "C2" => "can't see, stepping on B1 (wrong)"
+  ".#\n#.", "A1", "B2"   => "sees, slipping between B1 and A2 (wrong)"
+}
+
+test "every pair is put into the model's words, from either end" (map: SmallMap) {
+  board = map.board()
+  for a in board.open_squares() {
+    for b in board.open_squares() {
+      if a != b {
+        expect pair_text(board, Pair.judge(board, a, b)) == model_report.pair(board, a, b)
+      }
+    }
+  }
+}
