@@ -1,5 +1,7 @@
 // These run the real main, and the real Python function, on a simulated machine.
-import server/scenarios { CommandResult, read_file, run_command }
+import server/scenarios { CommandResult, read_file, run_command, write_file }
+import ./model_report
+import ./samples { SmallMap }
 
 const courtyard: Str = embed "../maps/courtyard.txt"
 const readme: Str = embed "../README.md"
@@ -169,4 +171,51 @@ test "an old one-way sighting that still stands is reported, and isn't drawn" wi
     page = read_file("page.html") else panic("no page")
     expect page.count("<svg") == 3 and not page.contains("A1 and E3")
   })
+}
+
+// What the page should have for the map in the file `name`. Its figures are the ones that `pair`
+// draws when it's given that map alone.
+fn page_part(name: Str, board: Board) -> Text {
+  found = model_report.findings(board)
+  var part = "\n<h1>{name}</h1><ul><li>{found.totals.join("</li><li>")}</li></ul>\n"
+  for (title, pairs) in found.sections() {
+    corrections = pairs.filter(((a, b)) => model_report.needs_correcting(board, a, b))
+    if not corrections.is_empty() { part.add("<h2>{title}</h2>\n") }
+    for (a, b) in corrections {
+      expect run_command("pair {name} {a} {b} --draw pair.svg")
+        == CommandResult { stdout: model_report.pair(board, a, b) }
+      part.add(read_file("pair.svg") else panic("no figure"))
+    }
+  }
+
+  part
+}
+
+fn check_comparison(boards: [Board]) {
+  with_maps(() => {
+    var names = List<Text>(), reports = List<Text>(), parts = ""
+    for at, board in boards {
+      name = "map{at}"
+      write_file(name, board.rows().join("\n"))
+      names.push(name)
+      reports.push(model_report.comparison(name, board))
+      parts.add(page_part(name, board))
+    }
+
+    expect run_command("compare {names.join(" ")} --draw page.html")
+      == CommandResult { stdout: reports.join("\n") }
+    page = read_file("page.html") else panic("no page")
+    expect page.cut_text("</style>").1 == parts
+  })
+}
+
+// The last two have pairs under both headings, and the same size, but no wall in common.
+test "each map's pairs are explained and drawn on its own walls" with scenarios {
+  maps = ["..\n..", ".#...\n.....\n.....", ".....\n#....\n##.#."]
+  check_comparison(maps.map(map => Board.parse(map)))
+}
+
+test "a comparison prints and draws just what the model finds" (first: SmallMap, second: SmallMap)
+    with scenarios {
+  check_comparison([first.board(), second.board()])
 }

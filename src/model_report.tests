@@ -67,3 +67,63 @@ pub fn pair(board: Board, a: Square, b: Square) -> Text {
   views = [view(board, a, b), view(board, b, a)].map(lines => lines.join("\n    "))
   (heading(board, a, b) + views).join("\n  ") + "\n"
 }
+
+// What `sight compare` should find on one map. The pairs are in reading order.
+pub data Findings {
+  totals: List<Text>,
+  old_one_ways: List<(Square, Square)>,
+  other_corrections: List<(Square, Square)>,
+}
+
+pub fn needs_correcting(board: Board, a: Square, b: Square) -> Bool {
+  old_sees(board, a, b) != sees(board, a, b) or old_sees(board, b, a) != sees(board, b, a)
+}
+
+pub fn findings(board: Board) -> Findings {
+  var squares = List<Square>(), pairs = List<(Square, Square)>()
+  for y in 0..board.height() {
+    for x in 0..board.width() {
+      if not board.is_wall(x, y) { squares.push(Square { x, y }) }
+    }
+  }
+
+  for a in squares {
+    for b in squares {
+      if (a.y, a.x) < (b.y, b.x) { pairs.push((a, b)) }
+    }
+  }
+
+  corrections = pairs.filter(((a, b)) => needs_correcting(board, a, b))
+  old_one_ways = pairs.filter(((a, b)) => old_sees(board, a, b) != old_sees(board, b, a))
+  new_one_ways = pairs.filter(((a, b)) => sees(board, a, b) != sees(board, b, a))
+  Findings {
+    totals: [
+      "Pairs of open squares: {pairs.size}",
+      "Need correcting: {corrections.size}",
+      "One-way under the old rule: {old_one_ways.size}",
+      "One-way under the new rule: {new_one_ways.size}",
+    ],
+    old_one_ways,
+    other_corrections: corrections.filter(each_pair => not old_one_ways.has(each_pair)),
+  }
+}
+
+// Each heading, with the pairs that go under it.
+pub fn Findings.sections(self) -> List<(Text, List<(Square, Square)>)> {
+  [
+    ("Where the old ruling depended on which piece was looking", @old_one_ways),
+    ("Other pairs that need correcting", @other_corrections),
+  ]
+}
+
+// All that `sight compare` prints about one map.
+pub fn comparison(name: Str, board: Board) -> Text {
+  found = findings(board)
+  var blocks: List<Text> = ["# {name}\n{found.totals.join("\n")}\n"]
+  for (title, pairs) in found.sections() {
+    if not pairs.is_empty() { blocks.push("## {title}\n") }
+    for (a, b) in pairs { blocks.push(pair(board, a, b)) }
+  }
+
+  blocks.join("\n")
+}
