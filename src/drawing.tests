@@ -1,4 +1,7 @@
-import ./samples { at }
+import ./figure_reader { Area, Panel, Point, center, read_figure }
+import ./model
+import ./model_report
+import ./samples { AnyMap, at, courtyard }
 
 fn drawn(map: Str, first: Str, second: Str) -> Text {
   board = Board.parse(map)
@@ -30,4 +33,97 @@ test "a figure shows only the pieces' surroundings" {
   board = Board.parse(".......\n".repeat(7))
   expect Window.around(board, at("D5"), at("C3")) == Window { left: 1, top: 1, right: 5, bottom: 6 }
   expect Window.around(board, at("A1"), at("G7")) == Window { left: 0, top: 0, right: 7, bottom: 7 }
+}
+
+// The first point of a line that's on the edge of all these walls, found by trying points.
+fn first_contact(start: Point, end: Point, walls: [Square]) -> Point {
+  steps = 4.0 * ((end.x - start.x) * (end.y - start.y)).abs()
+  var step = 0.0
+  while step <= steps {
+    point = Point {
+      x: start.x + (end.x - start.x) * step / steps,
+      y: start.y + (end.y - start.y) * step / steps,
+    }
+
+    if walls.all(wall => distance(point, center(wall)) <= 0.5) { return point }
+    step += 1.0
+  }
+
+  panic("the line misses its walls")
+}
+
+fn distance(a: Point, b: Point) -> F64 { max((a.x - b.x).abs(), (a.y - b.y).abs()) }
+
+fn check_panel(panel: Panel, board: Board, viewer: Square, target: Square) {
+  var surroundings = List<Square>()
+  for y in 0..board.height() {
+    for x in 0..board.width() {
+      is_level_x = min(viewer.x, target.x) - 1 <= x <= max(viewer.x, target.x) + 1
+      is_level_y = min(viewer.y, target.y) - 1 <= y <= max(viewer.y, target.y) + 1
+      if is_level_x and is_level_y { surroundings.push(Square { x, y }) }
+    }
+  }
+
+  expect panel.squares == surroundings
+  expect panel.walls == surroundings.filter(square => board.is_wall(square.x, square.y))
+  expect panel.dots == [center(viewer)] and panel.rings == [center(target)]
+  expect panel.outlined == OldRule.steps(viewer, target)
+  expect panel.caption == model_report.view(board, viewer, target)
+  expect panel.lines.size == 4
+  for index, (_, right, down) in model.corners {
+    line = panel.lines[index]
+    expect line.start == center(viewer)
+    expect line.end == Point { x: F64(target.x + right), y: F64(target.y + down) }
+
+    walls = model.stopping_walls(board, viewer, target, target.x + right, target.y + down)
+    expect panel.walls.filter(wall => walls.has(wall)) == walls
+    expect line.is_dashed == not walls.is_empty() and (line.cross is none) == walls.is_empty()
+
+    // A cross is placed to the nearest tenth of a pixel, and a square is 40 pixels wide.
+    if line.cross is some(cross) {
+      expect distance(cross, first_contact(line.start, line.end, walls)) < 0.051 / 40.0
+    }
+  }
+}
+
+fn holds(outer: Area, inner: Area) -> Bool {
+  outer.left <= inner.left
+    and outer.top <= inner.top
+    and inner.right <= outer.right
+    and inner.bottom <= outer.bottom
+}
+
+fn check_figure(board: Board, a: Square, b: Square) {
+  shown = read_figure(figure(board, Pair.judge(board, a, b)).xml())
+  [first, second] = shown.panels else panic("not two panels")
+  expect shown.heading == model_report.heading(board, a, b)
+  check_panel(first, board, a, b)
+  check_panel(second, board, b, a)
+
+  // Neither panel is cut off, or covered by the other.
+  expect holds(shown.area, first.area) and holds(shown.area, second.area)
+  expect first.area.right <= second.area.left or first.area.bottom <= second.area.top
+}
+
+test "every figure of the courtyard shows the position that it rules on" {
+  board = Board.parse(courtyard)
+  squares = board.open_squares()
+  for index, a in squares {
+    for b in squares[index + 1..] { check_figure(board, a, b) }
+  }
+}
+
+test "a figure on any map shows the position that it rules on" (map: AnyMap, pick: u8) {
+  board = map.board()
+  squares = board.open_squares()
+  if squares.is_empty() { return }
+  a = squares[pick % squares.size]
+  for b in squares {
+    if a != b { check_figure(board, a, b) }
+  }
+}
+
+test "so does a figure whose panels are stacked, with labels of two characters" {
+  board = Board.parse("..#....#...#......#..#.....#..\n.#...#....#....#........#...#.\n".repeat(6))
+  check_figure(board, at("AB12"), at(each("D9", "M1", "AD11")))
 }

@@ -1,9 +1,8 @@
 // These run the real main, and the real Python function, on a simulated machine.
 import server/scenarios { CommandResult, read_file, run_command, write_file }
 import ./model_report
-import ./samples { SmallMap }
+import ./samples { SmallMap, courtyard }
 
-const courtyard: Str = embed "../maps/courtyard.txt"
 const readme: Str = embed "../README.md"
 
 fn with_maps(scene: fn()) {

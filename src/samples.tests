@@ -2,6 +2,8 @@
 import random
 import ./board { Board, Square }
 
+pub const courtyard: Str = embed "../maps/courtyard.txt"
+
 pub fn at(name: Str) -> Square { Square.from_name(name) else panic("not a square's name") }
 
 // The map whose walls are the bits of `pattern`, in reading order.
