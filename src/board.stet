@@ -5,6 +5,7 @@ pub data Square { x: Size, y: Size }
 
 // A rectangle of squares. `walls[y][x]` is true for a wall.
 pub type Board { pub readonly walls: List<List<Bool>> }
+  claim @walls.size > 0 and every row in @walls { row.size == @walls[0].size }
 
 pub type BadMap =
   | empty
@@ -25,6 +26,12 @@ pub BadMap is Shown {
 // Reads a line for each row, with `#` for a wall and `.` for an open square. A byte-order mark,
 // spaces at the end of a line and blank lines at the end of the text are ignored.
 pub fn Board.parse(text: Str) -> Board {
+  spec lines = text.trim_prefix("\u{feff}").trim_end().lines()
+  claim if succeeds {
+    result.walls.size == lines.size
+      and every y, row in result.walls { spells(lines[y].trim_end(), row) }
+  }
+
   var walls = List<List<Bool>>()
   for y, line in text.trim_prefix("\u{feff}").trim_end().lines() {
     row = parse_row(line.trim_end(), y + 1)
@@ -40,8 +47,13 @@ pub fn Board.parse(text: Str) -> Board {
 }
 
 fn parse_row(marks: Str, line: Int) -> List<Bool> {
+  claim if succeeds { spells(marks, result) }
+
   var row = List<Bool>()
   for mark in marks.chars {
+    invariant row.size <= marks.size and _rest.bytes == marks.bytes[row.size..]
+    invariant spells(marks.bytes[..row.size], row)
+
     if mark is not '#' | '.' { fail BadMap.unknown_mark(line, mark) }
     row.push(mark == '#')
   }
@@ -60,9 +72,22 @@ pub fn Board.is_wall(self, x: Int, y: Int) -> Bool {
 
 // The squares that a piece can stand on, in reading order.
 pub fn Board.open_squares(self) -> List<Square> {
+  claim every square: Square { result.has(square) == @is_open(square) }
+  claim is_in_reading_order(result)
+
   var squares = List<Square>()
   for y, row in @walls {
+    invariant every square: Square { squares.has(square) == (@is_open(square) and square.y < y) }
+    invariant is_in_reading_order(squares)
+
     for x, is_wall in row {
+      invariant every square: Square {
+        squares.has(square)
+          == (@is_open(square) and (square.y < y or (square.y == y and square.x < x)))
+      }
+
+      invariant is_in_reading_order(squares)
+
       if not is_wall { squares.push(Square { x, y }) }
     }
   }
@@ -70,9 +95,40 @@ pub fn Board.open_squares(self) -> List<Square> {
   squares
 }
 
+pub spec fn Board.is_open(self, square: Square) -> Bool {
+  square.y < @walls.size and square.x < @walls[square.y].size and not @walls[square.y][square.x]
+}
+
+// No square comes twice, either.
+spec fn is_in_reading_order(squares: [Square]) -> Bool {
+  every i in 0..squares.size, j in i + 1..squares.size {
+    squares[i].y < squares[j].y or (squares[i].y == squares[j].y and squares[i].x < squares[j].x)
+  }
+}
+
 // The map's rows, as they're written in a file.
 pub fn Board.rows(self) -> List<Text> {
-  @walls.map(row => row.map(is_wall => if is_wall { "#" } else { "." }).join(""))
+  claim result.size == @walls.size
+  claim every y, row in @walls { spells(result[y], row) }
+
+  @walls.map(row => row_text(row))
+}
+
+fn row_text(row: [Bool]) -> Text {
+  claim spells(result, row)
+
+  var text = ""
+  for is_wall in row {
+    text.push(if is_wall { '#' } else { '.' })
+  }
+
+  text
+}
+
+spec fn spells(marks: [u8], row: [Bool]) -> Bool {
+  marks.size == row.size and every x, is_wall in row {
+    marks[x] == if is_wall { '#' } else { '.' }
+  }
 }
 
 // Columns are lettered as in a spreadsheet: A to Z, and then AA, AB and so on.
