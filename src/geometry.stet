@@ -3,11 +3,23 @@
 // Offsets are in half squares from the viewer's center, so a square's center has even ones and a
 // grid point has odd ones. The grid point (x, y) is the top left corner of the square (x, y).
 import ./board { Board }
-import ./lines { Line }
+import ./lines { Line, Obstacle }
 
 pub spec fn is_clear(board: Board, line: Line) -> Bool {
   every x: Int, y: Int {
     not hits_wall(board, line, x, y) and not hits_gap(board, line, x, y)
+  }
+}
+
+// The line goes into this wall, or through the corner at which these two touch.
+pub spec fn blocks(board: Board, line: Line, obstacle: Obstacle) -> Bool {
+  match obstacle {
+    :wall(wall) => hits_wall(board, line, wall.x, wall.y)
+    :gap(one, other) => has_wall(board, one.x, one.y)
+      and has_wall(board, other.x, other.y)
+      and (one.x - other.x).abs() == 1
+      and (one.y - other.y).abs() == 1
+      and hits_gap(board, line, max(one.x, other.x), max(one.y, other.y))
   }
 }
 

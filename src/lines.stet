@@ -24,6 +24,7 @@ pub fn Line.drop(self) -> Int { 2 * (@target.y + @corner.down - @viewer.y) - 1 }
 // Follows the line from the viewer through each square that it enters. Returns none if it's clear.
 pub fn Line.first_obstacle(self, board: Board) -> Obstacle? {
   claim (result is none) == geometry.is_clear(board, self)
+  claim if result is some(obstacle) { geometry.blocks(board, self, obstacle) }
 
   run = @run()
   drop = @drop()

@@ -29,6 +29,7 @@ pub fn Pair.new(board: Board, first: Square, second: Square, said: OldPair) -> P
   claim result.forward
     == View { ruling: Ruling.new(board, first, second), old_sees: said.first_sees }
   claim result.back == View { ruling: Ruling.new(board, second, first), old_sees: said.second_sees }
+  claim result.is_true_of(board)
 
   Pair {
     forward: View { ruling: Ruling(board, first, second), old_sees: said.first_sees },
@@ -39,6 +40,10 @@ pub fn Pair.new(board: Board, first: Square, second: Square, said: OldPair) -> P
 // Asks the old function too.
 pub fn Pair.judge(board: Board, first: Square, second: Square) -> Pair {
   Pair(board, first, second, OldRule.judge(board.rows(), first, [second])[0])
+}
+
+pub spec fn Pair.is_true_of(self, board: Board) -> Bool {
+  @forward.ruling.is_true_of(board) and @back.ruling.is_true_of(board)
 }
 
 pub fn Pair.first(self) -> Square { @forward.ruling.viewer }

@@ -1,6 +1,6 @@
 // The new rule: how much of one square can be seen from another.
 import ./board { Board, Square }
-import ./geometry { is_clear }
+import ./geometry { blocks, is_clear }
 import ./lines { Corner, Line, Obstacle }
 
 pub table Verdict | title: Str      | is_seen: Bool {
@@ -18,9 +18,7 @@ pub type Ruling {
 
 pub fn Ruling.new(board: Board, viewer: Square, target: Square) -> Ruling {
   claim result.viewer == viewer and result.target == target
-  claim every corner: Corner {
-    (result.obstacle(corner) is none) == is_clear(board, Line { viewer, target, corner })
-  }
+  claim result.is_true_of(board)
 
   Ruling {
     viewer,
@@ -31,6 +29,18 @@ pub fn Ruling.new(board: Board, viewer: Square, target: Square) -> Ruling {
       Line { viewer, target, corner: :bottom_left }.first_obstacle(board),
       Line { viewer, target, corner: :bottom_right }.first_obstacle(board),
     ],
+  }
+}
+
+// Each line is clear on this board if the ruling says so, and is otherwise blocked by what it
+// names.
+pub spec fn Ruling.is_true_of(self, board: Board) -> Bool {
+  every corner: Corner {
+    line = Line { viewer: @viewer, target: @target, corner }
+    match @obstacle(corner) {
+      none => is_clear(board, line)
+      some(obstacle) => blocks(board, line, obstacle) and not is_clear(board, line)
+    }
   }
 }
 
