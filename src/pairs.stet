@@ -39,6 +39,15 @@ pub fn Pair.new(board: Board, first: Square, second: Square, said: OldPair) -> P
 
 // Asks the old function too.
 pub fn Pair.judge(board: Board, first: Square, second: Square) -> Pair {
+  claim result.first() == first and result.second() == second and result.is_true_of(board)
+  claim any OldRule.judge(rows, asked, seconds) returned answers {
+    rows == board.rows()
+      and asked == first
+      and seconds == [second]
+      and answers
+        == [OldPair { first_sees: result.forward.old_sees, second_sees: result.back.old_sees }]
+  }
+
   Pair(board, first, second, OldRule.judge(board.rows(), first, [second])[0])
 }
 

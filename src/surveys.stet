@@ -1,5 +1,8 @@
 // Compares the two rules on every pair of a map's open squares.
 import ./board { Board }
+import ./findings {
+  Case, answered, asks_about_all, cases, case_of, is_old_one_way, is_other_correction,
+}
 import ./old_rule { OldRule }
 import ./pairs { Pair }
 
@@ -13,22 +16,57 @@ pub type Survey {
   pub readonly old_one_ways: List<Pair> = [],
   pub readonly other_corrections: List<Pair> = [],
 }
+  claim every pair in @old_one_ways { pair.is_true_of(@board) }
+  claim every pair in @other_corrections { pair.is_true_of(@board) }
 
 pub fn Survey.new(name: Str, board: Board) -> Survey {
+  claim result.name == name and result.board == board
+
+  // The old function is asked about each open square with every later one, on this map.
+  claim asks_about_all(OldRule.judge.calls, board.open_squares())
+  claim before OldRule.judge(rows, _, _) { rows == board.rows() }
+
+  // Of those pairs, the lists have just the ones that they should, with that function's answers.
+  claim result.accounts_for(answered(OldRule.judge.calls))
+
   rows = board.rows()
   squares = board.open_squares()
   var survey = Survey { name, board }
   for at, first in squares {
+    invariant survey.accounts_for(answered(OldRule.judge.calls))
+
+    spec done = answered(OldRule.judge.calls)
     seconds = squares[at + 1..]
-    for index, said in OldRule.judge(rows, first, seconds) {
-      survey.add(Pair(board, first, seconds[index], said))
+    answers = OldRule.judge(rows, first, seconds)
+    spec asked = cases(first, seconds, answers)
+    prove answered(OldRule.judge.calls) == done + asked
+    for index, said in answers {
+      invariant survey.accounts_for(done + asked[..index])
+
+      pair = Pair(board, first, seconds[index], said)
+      prove done + asked[..index + 1] == done + asked[..index] + [case_of(pair)]
+      survey.add(pair)
     }
   }
 
   survey
 }
 
+spec fn Survey.accounts_for(self, all: [Case]) -> Bool {
+  @pair_count == all.size
+    and @old_one_ways.map(pair => case_of(pair)) == all.filter(case => is_old_one_way(case))
+    and @other_corrections.map(pair => case_of(pair))
+      == all.filter(case => is_other_correction(@board, case))
+}
+
 fn Survey.add(edit self, pair: Pair) {
+  proved require pair.is_true_of(@board)
+
+  claim @board == old @board and @name == old @name
+  claim every done: [Case] {
+    if (old self).accounts_for(done) { @accounts_for(done + [case_of(pair)]) }
+  }
+
   // A pair is kept just when it has something to report. That includes a new one-way sighting,
   // which the code never asks about.
   claim @size() == old @size() + if is_notable(pair) { 1 } else { 0 }
@@ -36,6 +74,7 @@ fn Survey.add(edit self, pair: Pair) {
     @old_one_ways.last() == pair or @other_corrections.last() == pair
   }
 
+  prove pair.needs_correcting() == findings.is_wrong(@board, case_of(pair))
   @pair_count += 1
   if pair.old_one_way() is not none {
     @old_one_ways.push(pair)
