@@ -39,6 +39,10 @@ pub spec fn case_of(pair: Pair) -> Case {
 
 pub spec fn is_old_one_way(case: Case) -> Bool { case.said.first_sees != case.said.second_sees }
 
+pub spec fn is_new_one_way(board: Board, case: Case) -> Bool {
+  sees(board, case.first, case.second) != sees(board, case.second, case.first)
+}
+
 pub spec fn is_other_correction(board: Board, case: Case) -> Bool {
   is_wrong(board, case) and not is_old_one_way(case)
 }

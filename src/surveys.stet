@@ -1,10 +1,12 @@
 // Compares the two rules on every pair of a map's open squares.
 import ./board { Board }
 import ./findings {
-  Case, answered, asks_about_all, cases, case_of, is_old_one_way, is_other_correction,
+  Case, answered, asks_about_all, cases, case_of, is_new_one_way, is_old_one_way, is_wrong,
+  is_other_correction,
 }
 import ./old_rule { OldRule }
 import ./pairs { Pair }
+import ./proofs/totals
 
 // Both lists are in reading order, and no pair is in both.
 pub type Survey {
@@ -74,7 +76,7 @@ fn Survey.add(edit self, pair: Pair) {
     @old_one_ways.last() == pair or @other_corrections.last() == pair
   }
 
-  prove pair.needs_correcting() == findings.is_wrong(@board, case_of(pair))
+  prove pair.needs_correcting() == is_wrong(@board, case_of(pair))
   @pair_count += 1
   if pair.old_one_way() is not none {
     @old_one_ways.push(pair)
@@ -90,10 +92,26 @@ spec fn is_notable(pair: Pair) -> Bool {
 }
 
 pub fn Survey.correction_count(self) -> Int {
+  claim every all: [Case] {
+    if @accounts_for(all) { result == all.count(case => is_wrong(@board, case)) }
+  } by {
+    totals.lists_hold_all(@board, all)
+    totals.pairs_count_as_cases(@board, @old_one_ways)
+    totals.pairs_count_as_cases(@board, @other_corrections)
+  }
+
   @old_one_ways.count(pair => pair.needs_correcting()) + @other_corrections.size
 }
 
 pub fn Survey.new_one_way_count(self) -> Int {
+  claim every all: [Case] {
+    if @accounts_for(all) { result == all.count(case => is_new_one_way(@board, case)) }
+  } by {
+    totals.lists_hold_all(@board, all)
+    totals.pairs_count_as_cases(@board, @old_one_ways)
+    totals.pairs_count_as_cases(@board, @other_corrections)
+  }
+
   @old_one_ways.count(pair => pair.new_one_way() is not none)
     + @other_corrections.count(pair => pair.new_one_way() is not none)
 }
