@@ -14,7 +14,7 @@ pub fn View.is_old_wrong(self) -> Bool {
   @old_sees != @ruling.verdict().is_seen
 }
 
-spec fn has_clear_line(ruling: Ruling) -> Bool {
+pub spec fn has_clear_line(ruling: Ruling) -> Bool {
   any corner: Corner { ruling.obstacle(corner) is none }
 }
 

@@ -4,7 +4,7 @@ import printf
 import ./board { Board }
 import ./lines { Corner, Obstacle }
 import ./old_rule { OldRule }
-import ./pairs { OneWay, Pair, View }
+import ./pairs { OneWay, Pair, View, has_clear_line }
 import ./rulings { Ruling }
 import ./surveys { Survey }
 
@@ -49,15 +49,30 @@ pub fn pair_text(board: Board, pair: Pair) -> Text {
 }
 
 pub fn pair_title(pair: Pair) -> Text {
+  spec stands = is_old_right(pair.forward) and is_old_right(pair.back)
+  claim result.ends_with(if stands { ": the old rulings stand" } else { ": needs correcting" })
+
   outcome = if pair.needs_correcting() { "needs correcting" } else { "the old rulings stand" }
   "{pair.first()} and {pair.second()}: {outcome}"
 }
 
 pub fn one_way_notes(pair: Pair) -> List<Text> {
+  claim result
+    == notes_on("old", pair, pair.forward.old_sees, pair.back.old_sees)
+      + notes_on("new", pair, has_clear_line(pair.forward.ruling), has_clear_line(pair.back.ruling))
+
   var notes = List<Text>()
   if pair.old_one_way() is some(sighting) { notes.push(one_way_note("old", sighting)) }
   if pair.new_one_way() is some(sighting) { notes.push(one_way_note("new", sighting)) }
   notes
+}
+
+spec fn notes_on(rule: Str, pair: Pair, first_sees: Bool, second_sees: Bool) -> [Text] {
+  match (first_sees, second_sees) {
+    (true, false) => [one_way_note(rule, OneWay { seer: pair.first(), seen: pair.second() })]
+    (false, true) => [one_way_note(rule, OneWay { seer: pair.second(), seen: pair.first() })]
+    else => []
+  }
 }
 
 fn one_way_note(rule: Str, sighting: OneWay) -> Text {
@@ -65,11 +80,31 @@ fn one_way_note(rule: Str, sighting: OneWay) -> Text {
 }
 
 pub fn view_title(ruling: Ruling) -> Text {
+  claim result.ends_with(match (has_clear_line(ruling), has_blocked_line(ruling)) {
+    (true, false) => " is visible."
+    (true, true) => " is partly hidden."
+    (false, _) => " is hidden."
+  })
+
   "From {ruling.viewer}, {ruling.target} is {ruling.verdict().title}."
 }
 
 // A line of text for each of the four sight lines, and then one for the old ruling.
 pub fn view_details(board: Board, view: View) -> List<Text> {
+  claim result.size == 5
+  claim every corner: Corner {
+    result[Int(corner)].starts_with(
+      if view.ruling.obstacle(corner) is none {
+        "{corner.title}: clear"
+      } else {
+        "{corner.title}: blocked"
+      }
+    )
+  }
+
+  claim result[4].starts_with(if view.old_sees { "old rule: sees" } else { "old rule: can't see" })
+  claim result[4].ends_with(if is_old_right(view) { "(agrees)" } else { "(wrong)" })
+
   var details =
     Corner.all.map(corner => "{corner.title}: {line_outcome(view.ruling.obstacle(corner))}")
   details.push("old rule: {old_outcome(board, view)}")
@@ -94,4 +129,10 @@ fn old_outcome(board: Board, view: View) -> Text {
   }
 
   "{answer}{reason} ({if view.is_old_wrong() { "wrong" } else { "agrees" }})"
+}
+
+spec fn is_old_right(view: View) -> Bool { view.old_sees == has_clear_line(view.ruling) }
+
+spec fn has_blocked_line(ruling: Ruling) -> Bool {
+  any corner: Corner { ruling.obstacle(corner) is not none }
 }
