@@ -37,6 +37,8 @@ fn Window.center(self, square: Square) -> (Int, Int) {
 }
 
 pub fn figure(board: Board, pair: Pair) -> Html {
+  proved require pair.is_true_of(board)
+
   window = Window.around(board, pair.first(), pair.second())
   notes = report.one_way_notes(pair)
   top = margin + (notes.size + 2) * text_line
@@ -65,6 +67,8 @@ pub fn figure(board: Board, pair: Pair) -> Html {
 }
 
 fn panel(board: Board, window: Window, view: View) -> Html {
+  proved require view.ruling.is_true_of(board)
+
   viewer = view.ruling.viewer
   target = view.ruling.target
   (viewer_x, viewer_y) = window.center(viewer)

@@ -32,12 +32,16 @@ pub fn write(surveys: [Survey], is_summary: Bool, add: fn([u8]) fails io.Error) 
 }
 
 fn write_section(heading: Str, board: Board, pairs: [Pair], add: fn([u8]) fails io.Error) {
+  proved require every pair in pairs { pair.is_true_of(board) }
+
   if pairs.is_empty() { return }
   add("\n## {heading}\n")
   for pair in pairs { add("\n{pair_text(board, pair)}") }
 }
 
 pub fn pair_text(board: Board, pair: Pair) -> Text {
+  proved require pair.is_true_of(board)
+
   var text = "{pair_title(pair)}\n"
   for note in one_way_notes(pair) { text.add("  {note}\n") }
   for view in [pair.forward, pair.back] {
@@ -91,6 +95,7 @@ pub fn view_title(ruling: Ruling) -> Text {
 
 // A line of text for each of the four sight lines, and then one for the old ruling.
 pub fn view_details(board: Board, view: View) -> List<Text> {
+  proved require view.ruling.is_true_of(board)
   claim result.size == 5
   claim every corner: Corner {
     result[Int(corner)].starts_with(

@@ -32,6 +32,8 @@ pub fn write(surveys: [Survey], add: fn([u8]) fails io.Error) {
 fn list_item(text: Str) -> Html { "<li>{text}</li>" }
 
 fn write_section(title: Str, board: Board, pairs: [Pair], add: fn([u8]) fails io.Error) {
+  proved require every pair in pairs { pair.is_true_of(board) }
+
   if not pairs.any(pair => pair.needs_correcting()) { return }
   heading: Html = "<h2>{title}</h2>\n"
   add(heading.text())
