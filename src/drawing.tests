@@ -100,6 +100,12 @@ fn check_figure(board: Board, a: Square, b: Square) {
   check_panel(first, board, a, b)
   check_panel(second, board, b, a)
 
+  // This is what `check_panel` takes the marks to mean.
+  expect shown.legend == [
+    "The dot is looking at the ring. The old rule stepped on the outlined squares.",
+    "Solid lines are clear, and dashed ones are blocked at the cross.",
+  ]
+
   // Neither panel is cut off, or covered by the other.
   expect holds(shown.area, first.area) and holds(shown.area, second.area)
   expect first.area.right <= second.area.left or first.area.bottom <= second.area.top

@@ -23,7 +23,7 @@ pub data Panel {
   caption: List<Text> = [],
 }
 
-pub data Figure { area: Area, heading: List<Text>, panels: List<Panel> }
+pub data Figure { area: Area, heading: List<Text>, panels: List<Panel>, legend: List<Text> }
 
 // A tag, with the text that follows it.
 data Element { tag: html.Tag, text: Text = "" }
@@ -53,13 +53,18 @@ fn groups(svg: Str) -> List<List<Element>> {
 }
 
 pub fn read_figure(svg: Str) -> Figure {
-  [top, first, second, _legend] = groups(svg) else panic("not two panels and a legend")
+  [top, first, second, legend] = groups(svg) else panic("not two panels and a legend")
   [left, upper, width, height] = numbers(top[0].tag.get("viewbox") else "") else panic("no viewBox")
   Figure {
     area: Area { left, top: upper, right: left + width, bottom: upper + height },
-    heading: top.filter(element => element.tag.name == "text").map(element => element.text),
+    heading: words_in(top),
     panels: [read_panel(first), read_panel(second)],
+    legend: words_in(legend),
   }
+}
+
+fn words_in(elements: [Element]) -> List<Text> {
+  elements.filter(element => element.tag.name == "text").map(element => element.text)
 }
 
 // A panel's floor in pixels, with the labels above it and to its left.
@@ -127,7 +132,13 @@ fn read_panel(elements: [Element]) -> Panel {
     }
   }
 
-  for element in elements { panel.read_mark(grid, element) }
+  for mark in elements.filter(element => element.tag.name is "circle" | "path") {
+    // It has to show against the floor.
+    ink = mark.tag.get("stroke") else mark.tag.get("fill")
+    expect ink != "none" and ink != floor.tag.get("fill")
+    panel.read_mark(grid, mark)
+  }
+
   panel
 }
 
