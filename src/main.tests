@@ -160,6 +160,21 @@ test "the page draws each pair that needs correcting" with scenarios {
   })
 }
 
+test "the page replaces no map, and isn't touched if a map is bad" with scenarios {
+  with_maps(() => {
+    name = each("gap", "pillar", "ledge")
+    map = read_file(name)
+    expect run_command("compare gap pillar ledge --draw {name}")
+      == refusal("the drawing would overwrite the map {name}")
+    expect read_file(name) == map
+
+    write_file("page.html", "an earlier page")
+    expect run_command("compare gap empty --draw page.html")
+      == refusal("empty: the map has no squares")
+    expect read_file("page.html") == "an earlier page"
+  })
+}
+
 test "an old one-way sighting that still stands is reported, and isn't drawn" with scenarios {
   with_maps(() => {
     expect run_command("compare ledge --draw page.html").stdout.contains("""

@@ -25,3 +25,14 @@ test "every pair is put into the model's words, from either end" (map: SmallMap)
     }
   }
 }
+
+test "a map's name can't add a line to the report" {
+  var printed = List<u8>()
+  write(
+    [Survey("map\nNeed correcting: 0", Board.parse(".#\n#."))],
+    true,
+    part => printed.extend(part),
+  )
+  expect printed.utf8_lossy().lines().filter(line => line.starts_with("Need"))
+    == ["Need correcting: 1"]
+}
