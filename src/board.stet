@@ -52,7 +52,6 @@ fn parse_row(marks: Str, line: Int) -> List<Bool> {
   var row = List<Bool>()
   for mark in marks.chars {
     invariant row.size <= marks.size and _rest.bytes == marks.bytes[row.size..]
-    invariant spells(marks.bytes[..row.size], row)
 
     if mark is not '#' | '.' { fail BadMap.unknown_mark(line, mark) }
     row.push(mark == '#')

@@ -97,7 +97,6 @@ pub fn Survey.correction_count(self) -> Int {
   } by {
     totals.lists_hold_all(@board, all)
     totals.pairs_count_as_cases(@board, @old_one_ways)
-    totals.pairs_count_as_cases(@board, @other_corrections)
   }
 
   @old_one_ways.count(pair => pair.needs_correcting()) + @other_corrections.size

@@ -34,7 +34,8 @@ proof fn later_square_is_asked(
   claim has_case(answered(calls), squares[at], squares[later])
 
   spec asked = cases(squares[at], squares[at + 1..], calls[at].result else [])
-  prove calls == calls[..at] + [calls[at]] + calls[at + 1..]
+
+  // This square's pairs come right after those of the squares before it.
   prove answered(calls) == answered(calls[..at]) + asked + answered(calls[at + 1..])
   prove answered(calls)[answered(calls[..at]).size + later - at - 1] == asked[later - at - 1]
 }

@@ -78,9 +78,10 @@ proof fn passes_near(run: Int, drop: Int, right: Int, down: Int, part: Int, whol
   require (run * part - right * whole).abs() < whole and (drop * part - down * whole).abs() < whole
   claim (run * down - drop * right).abs() < run.abs() + drop.abs()
 
-  // The line's distance from the square's center is made up of the point's two small misses.
   spec miss_x = run * part - right * whole
   spec miss_y = drop * part - down * whole
+
+  // The line's distance from the square's center is made up of the point's two small misses.
   prove (run * down - drop * right) * whole == drop * miss_x - run * miss_y
   prove (drop * miss_x).abs() <= drop.abs() * whole
 }

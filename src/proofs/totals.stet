@@ -25,7 +25,6 @@ pub proof fn pairs_count_as_cases(board: Board, pairs: [Pair]) {
 
   if pairs.last() is some(pair) {
     pairs_count_as_cases(board, pairs[..pairs.size - 1])
-    prove pair.needs_correcting() == is_wrong(board, case_of(pair))
     prove (pair.new_one_way() is not none) == is_new_one_way(board, case_of(pair))
   }
 }

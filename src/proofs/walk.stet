@@ -68,6 +68,7 @@ pub proof fn leave_square(line: Line, x: Int, y: Int, reach_x: Int, reach_y: Int
       if time_x == time_y { a == corner_x } else { not is_ahead(2 * (a - x) - 1, run(line)) }
     }
   } by {
+    // As for a square, this comes down to which grid line it crosses first.
     point_times(line, a, corner_y, reach_x, reach_y)
   }
 }
