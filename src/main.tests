@@ -175,6 +175,15 @@ test "the page replaces no map, and isn't touched if a map is bad" with scenario
   })
 }
 
+// This is what the shell makes of `compare --draw maps/*`, with the page's name left out.
+test "the page doesn't replace a map that isn't being compared" with scenarios {
+  with_maps(() => {
+    result = run_command("compare --draw gap ledge pillar")
+    expect read_file("gap") == ".#\n#.\n"
+    expect result == refusal("the drawing would overwrite gap, which isn't a drawing")
+  })
+}
+
 test "an old one-way sighting that still stands is reported, and isn't drawn" with scenarios {
   with_maps(() => {
     expect run_command("compare ledge --draw page.html").stdout.contains("""
