@@ -1,7 +1,7 @@
 // These run the real main, and the real Python function, on a simulated machine.
-import server/scenarios { CommandResult, read_file, run_command, write_file }
+import server/scenarios { CommandResult, read_file, read_file_bytes, run_command, write_file }
 import ./model_report
-import ./samples { SmallMap, courtyard }
+import ./samples { AnyMap, SmallMap, courtyard }
 
 const readme: Str = embed "../README.md"
 
@@ -181,6 +181,40 @@ test "the page doesn't replace a map that isn't being compared" with scenarios {
     result = run_command("compare --draw gap ledge pillar")
     expect read_file("gap") == ".#\n#.\n"
     expect result == refusal("the drawing would overwrite gap, which isn't a drawing")
+  })
+}
+
+const drawing_commands: List<Text> = ["pair gap A1 B2", "compare gap"]
+
+// `slip` may be nothing, or may spoil the map, which is still somebody's work.
+test "no drawing replaces any map, even one with a mistake in it" (
+  map: AnyMap,
+  slip: List<u8>,
+  place: u8,
+) with scenarios {
+  rows = map.board().rows().join("\n")
+  at = 1 + place % rows.size
+  contents = concat([each("", "\u{feff}", "\n", " "), rows.bytes[..at], slip, rows.bytes[at..]])
+  with_maps(() => {
+    write_file("other", contents)
+    for command in drawing_commands {
+      result = run_command("{command} --draw other")
+      expect read_file_bytes("other") == contents
+      expect result == refusal("the drawing would overwrite other, which isn't a drawing")
+    }
+  })
+}
+
+test "a drawing replaces an earlier one of either kind, or an empty file" with scenarios {
+  with_maps(() => {
+    command = each(drawing_commands)
+    expect run_command("{command} --draw fresh").exit_code == 0
+    expect run_command("pair pillar A1 C2 --draw figure").exit_code == 0
+    expect run_command("compare pillar --draw page").exit_code == 0
+    for earlier in ["figure", "page", "empty"] {
+      expect run_command("{command} --draw {earlier}") == run_command(command)
+      expect read_file(earlier) == read_file("fresh")
+    }
   })
 }
 
