@@ -21,6 +21,7 @@
 4. Whenever one piece sees another that can't see it back, under either rule, that's called one-way.
 5. No pair of squares is skipped: every wrong old ruling is reported, and no right one is called
    wrong.
+6. A drawing never replaces a map, whether or not that map is being read.
 
 ## Other rules
 - Only walls block sight. Pieces don't, and no piece stands on a wall.
@@ -33,5 +34,6 @@
 - Columns after Z are AA, AB and so on, and a square's name may be in lower case.
 - A map may have CR LF line ends, a byte-order mark, spaces after a row and blank lines at its end.
 - If any map is bad, nothing is printed or drawn for the others.
-- A drawing shows the two pieces' rectangle and one square around it. It replaces any file of its
-  name, unless that's one of the maps.
+- A drawing shows the two pieces' rectangle and one square around it.
+- A drawing only replaces an empty file, or one that begins with `<` as SVG and HTML do. Any other
+  file of its name is refused, before the work starts.

@@ -55,15 +55,30 @@ fn find_square(board: Board, name: Str) -> Square {
   square
 }
 
-fn protect_map(map: cli.File, output: cli.File?) {
-  if output is some(file) and io.is_same_file(map.path(), file.path()) {
-    fail BadInput { message: "the drawing would overwrite the map {map}" }
+// A drawing may only replace another drawing or an empty file.
+fn check_output(output: cli.File?, maps: [cli.File]) {
+  file = output else return
+  for map in maps {
+    if io.is_same_file(map.path(), file.path()) {
+      fail BadInput { message: "the drawing would overwrite the map {map}" }
+    }
+  }
+
+  // These are added to and not replaced, even if they lead to a file.
+  if "{file}" is "/dev/stdout" | "/dev/stderr" { return }
+  stat = io.stat(file.path()) else return
+
+  // SVG and HTML both begin with a tag, and no map does.
+  if stat.kind == :file
+      and io.open(file.path()).read_exact(0, 1) is some([first])
+      and first != '<' {
+    fail BadInput { message: "the drawing would overwrite {file}, which isn't a drawing" }
   }
 }
 
 fn rule_on_pair(map: cli.File, first_name: Str, second_name: Str, options: PairOptions) {
   board = read_map(map)
-  protect_map(map, options.draw)
+  check_output(options.draw, [map])
   first = find_square(board, first_name)
   second = find_square(board, second_name)
   if first == second { fail BadInput { message: "both pieces are on {first}" } }
@@ -76,7 +91,7 @@ fn rule_on_pair(map: cli.File, first_name: Str, second_name: Str, options: PairO
 fn compare(maps: [cli.File], options: CompareOptions) {
   // A mistake in the last map is found before any time is spent on the first.
   boards = maps.map(map => read_map(map))
-  for map in maps { protect_map(map, options.draw) }
+  check_output(options.draw, maps)
   surveys = List.filled_by(maps.size, at => Survey("{maps[at]}", boards[at]))
 
   // The drawing comes first, so that it's saved even if the report's reader stops early.

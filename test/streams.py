@@ -1,0 +1,23 @@
+#!/usr/bin/env python3
+"""Has the built program, $PROGRAM, draw to real streams, which a simulated machine lacks."""
+import os
+import subprocess
+from pathlib import Path
+
+
+def sight(*arguments, **streams):
+    command = [os.environ["PROGRAM"], *arguments]
+    streams.setdefault("stdout", subprocess.PIPE)
+    return subprocess.run(command, check=True, text=True, timeout=60, **streams).stdout
+
+
+Path("map").write_text(".#...\n.....\n")
+for command in [["pair", "map", "A1", "C2"]]:
+    report = sight(*command, "--draw", "saved")
+    drawing = Path("saved").read_text()
+
+    # A log that standard output leads to keeps what it had.
+    Path("log").write_text("earlier\n")
+    with open("log", "a") as log:
+        sight(*command, "--draw", "/dev/stdout", stdout=log)
+    assert Path("log").read_text() == "earlier\n" + drawing + report
