@@ -12,7 +12,7 @@ def sight(*arguments, **streams):
 
 
 Path("map").write_text(".#...\n.....\n")
-for command in [["pair", "map", "A1", "C2"]]:
+for command in [["pair", "map", "A1", "C2"], ["compare", "map"]]:
     report = sight(*command, "--draw", "saved")
     drawing = Path("saved").read_text()
 
@@ -21,3 +21,12 @@ for command in [["pair", "map", "A1", "C2"]]:
     with open("log", "a") as log:
         sight(*command, "--draw", "/dev/stdout", stdout=log)
     assert Path("log").read_text() == "earlier\n" + drawing + report
+
+    assert sight(*command, "--draw", "/dev/stdout") == drawing + report
+
+    # This is what a shell passes for >(gzip > page.gz). The pipe has room for the whole drawing.
+    reader, writer = os.pipe()
+    assert sight(*command, "--draw", f"/dev/fd/{writer}", pass_fds=[writer]) == report
+    os.close(writer)
+    with open(reader) as pipe:
+        assert pipe.read() == drawing
