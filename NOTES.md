@@ -37,3 +37,4 @@
 - A drawing shows the two pieces' rectangle and one square around it.
 - A drawing only replaces an empty file, or one that begins with `<` as SVG and HTML do. Any other
   file of its name is refused, before the work starts.
+- A drawing may go to a pipe or to /dev/stdout, where it comes before the report.

@@ -84,7 +84,10 @@ fn rule_on_pair(map: cli.File, first_name: Str, second_name: Str, options: PairO
   if first == second { fail BadInput { message: "both pieces are on {first}" } }
 
   pair = Pair.judge(board, first, second)
-  if options.draw is some(file) { io.save(file.path(), drawing.figure(board, pair).xml()) }
+  if options.draw is some(file) {
+    io.save_or_print(file.path(), add => add(drawing.figure(board, pair).xml()))
+  }
+
   io.with_stdout(add => add(report.pair_text(board, pair)))
 }
 
@@ -95,7 +98,10 @@ fn compare(maps: [cli.File], options: CompareOptions) {
   surveys = List.filled_by(maps.size, at => Survey("{maps[at]}", boards[at]))
 
   // The drawing comes first, so that it's saved even if the report's reader stops early.
-  if options.draw is some(file) { io.save_with(file.path(), add => sheet.write(surveys, add)) }
+  if options.draw is some(file) {
+    io.save_or_print(file.path(), add => sheet.write(surveys, add))
+  }
+
   io.with_stdout(add => report.write(surveys, options.summary, add))
 }
 
