@@ -1,5 +1,7 @@
 // These run the real main, and the real Python function, on a simulated machine.
-import server/scenarios { CommandResult, read_file, read_file_bytes, run_command, write_file }
+import server/scenarios {
+  CommandResult, main_host, read_file, read_file_bytes, run_command, write_file,
+}
 import ./model_report
 import ./samples { AnyMap, SmallMap, courtyard }
 
@@ -160,6 +162,15 @@ test "the page draws each pair that needs correcting" with scenarios {
   })
 }
 
+test "--summary shortens the report, and not the page" with scenarios {
+  with_maps(() => {
+    expect run_command("compare gap pillar --draw whole.html").exit_code == 0
+    expect run_command("compare gap pillar --summary --draw page.html")
+      == run_command("compare gap pillar --summary")
+    expect read_file("page.html") is some(page) and read_file("whole.html") == page
+  })
+}
+
 test "the page replaces no map, and isn't touched if a map is bad" with scenarios {
   with_maps(() => {
     name = each("gap", "pillar", "ledge")
@@ -215,6 +226,19 @@ test "a drawing replaces an earlier one of either kind, or an empty file" with s
       expect run_command("{command} --draw {earlier}") == run_command(command)
       expect read_file(earlier) == read_file("fresh")
     }
+  })
+}
+
+test "a full disk is reported, and leaves the earlier drawing" with scenarios {
+  with_maps(() => {
+    write_file("drawing", "<svg/>")
+    main_host().edit_disk(disk => { disk.free_bytes = 1000 })
+    expect run_command("{each(drawing_commands)} --draw drawing") == CommandResult {
+      exit_code: 1,
+      stderr: "sight: couldn't write \"drawing\": the disk is full\n",
+    }
+
+    expect read_file("drawing") == "<svg/>"
   })
 }
 
