@@ -27,6 +27,7 @@ pub BadMap is Shown {
 // spaces at the end of a line and blank lines at the end of the text are ignored.
 pub fn Board.parse(text: Str) -> Board {
   spec lines = text.trim_prefix("\u{feff}").trim_end().lines()
+  claim succeeds == is_map(lines)
   claim if succeeds {
     result.walls.size == lines.size
       and every y, row in result.walls { spells(lines[y].trim_end(), row) }
@@ -46,7 +47,19 @@ pub fn Board.parse(text: Str) -> Board {
   Board { walls }
 }
 
+// There's a line, and all of them are as long as each other and hold only squares.
+spec fn is_map(lines: [Str]) -> Bool {
+  lines.size > 0 and every line in lines {
+    is_row(line.trim_end()) and line.trim_end().size == lines[0].trim_end().size
+  }
+}
+
+spec fn is_row(marks: [u8]) -> Bool {
+  every mark in marks { mark == '#' or mark == '.' }
+}
+
 fn parse_row(marks: Str, line: Int) -> List<Bool> {
+  claim succeeds == is_row(marks)
   claim if succeeds { spells(marks, result) }
 
   var row = List<Bool>()
