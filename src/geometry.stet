@@ -23,6 +23,25 @@ pub spec fn blocks(board: Board, line: Line, obstacle: Obstacle) -> Bool {
   }
 }
 
+// Whatever else blocks the line is at least as far from the viewer, both across and down.
+pub spec fn is_nearest(board: Board, line: Line, obstacle: Obstacle) -> Bool {
+  (right, down) = match obstacle {
+    :wall(wall) => (2 * (wall.x - line.viewer.x), 2 * (wall.y - line.viewer.y))
+    :gap(one, other) => (one.x + other.x - 2 * line.viewer.x, one.y + other.y - 2 * line.viewer.y)
+  }
+
+  every x: Int, y: Int {
+    wall_right = 2 * (x - line.viewer.x)
+    wall_down = 2 * (y - line.viewer.y)
+    (if hits_wall(board, line, x, y) {
+      is_within(right, wall_right) and is_within(down, wall_down)
+    })
+      and (if hits_gap(board, line, x, y) {
+        is_within(right, wall_right - 1) and is_within(down, wall_down - 1)
+      })
+  }
+}
+
 pub spec fn hits_wall(board: Board, line: Line, x: Int, y: Int) -> Bool {
   has_wall(board, x, y) and enters(line, x, y)
 }

@@ -25,6 +25,7 @@ pub fn Line.drop(self) -> Int { 2 * (@target.y + @corner.down - @viewer.y) - 1 }
 pub fn Line.first_obstacle(self, board: Board) -> Obstacle? {
   claim (result is none) == geometry.is_clear(board, self)
   claim if result is some(obstacle) { geometry.blocks(board, self, obstacle) }
+  claim if result is some(obstacle) { geometry.is_nearest(board, self, obstacle) }
 
   run = @run()
   drop = @drop()

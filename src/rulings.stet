@@ -1,6 +1,6 @@
 // The new rule: how much of one square can be seen from another.
 import ./board { Board, Square }
-import ./geometry { blocks, is_clear }
+import ./geometry { blocks, is_clear, is_nearest }
 import ./lines { Corner, Line, Obstacle }
 
 pub table Verdict | title: Str      | is_seen: Bool {
@@ -32,14 +32,16 @@ pub fn Ruling.new(board: Board, viewer: Square, target: Square) -> Ruling {
   }
 }
 
-// Each line is clear on this board if the ruling says so, and is otherwise blocked by what it
-// names.
+// Each line is clear on this board if the ruling says so, and is otherwise blocked first by what
+// it names.
 pub spec fn Ruling.is_true_of(self, board: Board) -> Bool {
   every corner: Corner {
     line = Line { viewer: @viewer, target: @target, corner }
     match @obstacle(corner) {
       none => is_clear(board, line)
-      some(obstacle) => blocks(board, line, obstacle) and not is_clear(board, line)
+      some(obstacle) => blocks(board, line, obstacle)
+        and is_nearest(board, line, obstacle)
+        and not is_clear(board, line)
     }
   }
 }
