@@ -26,6 +26,7 @@ pub fn Line.first_obstacle(self, board: Board) -> Obstacle? {
   claim (result is none) == geometry.is_clear(board, self)
   claim if result is some(obstacle) { geometry.blocks(board, self, obstacle) }
   claim if result is some(obstacle) { geometry.is_nearest(board, self, obstacle) }
+  claim terminates
 
   run = @run()
   drop = @drop()
@@ -36,6 +37,7 @@ pub fn Line.first_obstacle(self, board: Board) -> Obstacle? {
   // How far it is from the viewer to this square's far sides, in half squares.
   var reach_x = 1, reach_y = 1
   loop {
+    decreases run.abs() - reach_x + drop.abs() - reach_y
     invariant reach_x == 2 * (x - @viewer.x) * step_x + 1 and 1 <= reach_x <= run.abs()
     invariant reach_y == 2 * (y - @viewer.y) * step_y + 1 and 1 <= reach_y <= drop.abs()
 
