@@ -39,6 +39,39 @@ pub proof fn turning_changes_no_ruling(
   }
 }
 
+// These check `Turn` against a map's rows, so that a slip in it would show. The two moves make all
+// eight.
+pub proof fn mirroring_is_a_turn(board: Board, mirrored: Board, last_x: Size, last_y: Size) {
+  require has_size(board, last_x + 1, last_y + 1) and has_size(mirrored, last_x + 1, last_y + 1)
+  require every y in 0..=last_y, x in 0..=last_x {
+    mirrored.walls[y][last_x - x] == board.walls[y][x]
+  }
+
+  spec turn = Turn { swaps: false, flips_x: true, flips_y: false, last_x, last_y }
+  claim turn.moves_walls(board, mirrored)
+  claim every x in 0..=last_x, y in 0..=last_y {
+    turn.moves(Square { x, y }, Square { x: last_x - x, y })
+  }
+}
+
+// A quarter turn clockwise.
+pub proof fn rotating_is_a_turn(board: Board, rotated: Board, last_x: Size, last_y: Size) {
+  require has_size(board, last_y + 1, last_x + 1) and has_size(rotated, last_x + 1, last_y + 1)
+  require every y in 0..=last_x, x in 0..=last_y {
+    rotated.walls[x][last_x - y] == board.walls[y][x]
+  }
+
+  spec turn = Turn { swaps: true, flips_x: true, flips_y: false, last_x, last_y }
+  claim turn.moves_walls(board, rotated)
+  claim every x in 0..=last_y, y in 0..=last_x {
+    turn.moves(Square { x, y }, Square { x: last_x - y, y: x })
+  }
+}
+
+spec fn has_size(board: Board, width: Int, height: Int) -> Bool {
+  board.walls.size == height and every row in board.walls { row.size == width }
+}
+
 // Where an offset points after the turn.
 spec fn Turn.right(self, right: Int, down: Int) -> Int {
   along = if @swaps { down } else { right }
