@@ -93,6 +93,10 @@ fn holds(outer: Area, inner: Area) -> Bool {
     and inner.bottom <= outer.bottom
 }
 
+fn are_apart(a: Area, b: Area) -> Bool {
+  a.right <= b.left or b.right <= a.left or a.bottom <= b.top or b.bottom <= a.top
+}
+
 fn check_figure(board: Board, a: Square, b: Square) {
   shown = read_figure(figure(board, Pair.judge(board, a, b)).xml())
   [first, second] = shown.panels else panic("not two panels")
@@ -109,6 +113,15 @@ fn check_figure(board: Board, a: Square, b: Square) {
   // Neither panel is cut off, or covered by the other.
   expect holds(shown.area, first.area) and holds(shown.area, second.area)
   expect first.area.right <= second.area.left or first.area.bottom <= second.area.top
+
+  // Nor is any line of text, and none runs into another or into a panel's squares.
+  expect shown.lettering.size
+    == shown.heading.size + first.caption.size + second.caption.size + shown.legend.size
+  for index, line in shown.lettering {
+    expect holds(shown.area, line)
+    expect are_apart(line, first.plan) and are_apart(line, second.plan)
+    expect shown.lettering[..index].all(other => are_apart(line, other))
+  }
 }
 
 test "every figure of the courtyard shows the position that it rules on" {
@@ -132,4 +145,11 @@ test "a figure on any map shows the position that it rules on" (map: AnyMap, pic
 test "so does a figure whose panels are stacked, with labels of two characters" {
   board = Board.parse("..#....#...#......#..#.....#..\n.#...#....#....#........#...#.\n".repeat(6))
   check_figure(board, at("AB12"), at(each("D9", "M1", "AD11")))
+}
+
+// The panels are as narrow as they get, and the captions name squares of four characters.
+test "so does a small figure from far out on a large map" {
+  open_row = ".".repeat(30) + "\n"
+  board = Board.parse(open_row.repeat(10) + ".".repeat(27) + "#..\n" + ".".repeat(26) + "#...\n")
+  check_figure(board, at("AA11"), at("AB12"))
 }

@@ -12,8 +12,10 @@ pub data SightLine { start: Point, end: Point, is_dashed: Bool, cross: Point? = 
 // In pixels, from the figure's top left corner.
 pub data Area { left: F64, top: F64, right: F64, bottom: F64 }
 
+// `plan` is the floor with its labels, and `area` takes in the caption too.
 pub data Panel {
   area: Area,
+  plan: Area,
   squares: List<Square>,
   walls: List<Square> = [],
   outlined: List<Square> = [],
@@ -23,12 +25,22 @@ pub data Panel {
   caption: List<Text> = [],
 }
 
-pub data Figure { area: Area, heading: List<Text>, panels: List<Panel>, legend: List<Text> }
+pub data Figure {
+  area: Area,
+  heading: List<Text>,
+  panels: List<Panel>,
+  legend: List<Text>,
+  lettering: List<Area>,  // The room for each line of the heading, the captions and the legend.
+}
 
 // A tag, with the text that follows it.
 data Element { tag: html.Tag, text: Text = "" }
 
 fn Element.number(self, name: Str) -> F64 { numbers(@tag.get(name) else panic("no {name}"))[0] }
+
+fn Element.number_or(self, name: Str, otherwise: F64) -> F64 {
+  if @tag.get(name) is none { otherwise } else { @number(name) }
+}
 
 // The numbers in an attribute such as "M24 24h40v-40".
 fn numbers(text: Str) -> List<F64> {
@@ -55,12 +67,42 @@ fn groups(svg: Str) -> List<List<Element>> {
 pub fn read_figure(svg: Str) -> Figure {
   [top, first, second, legend] = groups(svg) else panic("not two panels and a legend")
   [left, upper, width, height] = numbers(top[0].tag.get("viewbox") else "") else panic("no viewBox")
+  expect top[1].tag.name == "rect"  // The background would cover whatever came before it.
+  font_size = top[0].number("font-size")
   Figure {
     area: Area { left, top: upper, right: left + width, bottom: upper + height },
     heading: words_in(top),
     panels: [read_panel(first), read_panel(second)],
     legend: words_in(legend),
+    lettering: [top, first, second, legend].flat_map(group => lettering_in(group, font_size)),
   }
+}
+
+// The widths of ' ' to 'z' in DejaVu Sans, a wide font, as percentages of its size, rounded up. The
+// figures' bold lines are less than a fifth wider.
+const letter_widths: List<Int> = [
+  32, 41, 46, 84, 64, 96, 78, 28, 40, 40, 50, 84, 32, 37, 32, 34, 64, 64, 64, 64, 64, 64, 64, 64,
+  64, 64, 34, 34, 84, 84, 84, 54, 100, 69, 69, 70, 78, 64, 58, 78, 76, 30, 30, 66, 56, 87, 75, 79,
+  61, 79, 70, 64, 62, 74, 69, 99, 69, 62, 69, 40, 34, 40, 84, 50, 50, 62, 64, 55, 64, 62, 36, 64,
+  64, 28, 28, 58, 28, 98, 64, 62, 64, 64, 42, 53, 40, 64, 60, 82, 60, 60, 53,
+]
+
+// A label has no space in it, and is left out.
+fn lettering_in(group: [Element], figure_font_size: F64) -> List<Area> {
+  [x, y] = numbers(group[0].tag.get("transform") else "0 0") else panic("not moved into place")
+  size = group[0].number_or("font-size", figure_font_size)
+  group.filter(element => element.tag.name == "text" and element.text.has(' ')).map(line => {
+    left = x + line.number_or("x", 0.0)
+    baseline = y + line.number_or("y", 0.0)
+    percent = line.text.bytes.sum(letter => letter_widths[letter - ' '])
+    weight = if line.tag.get("font-weight") == "bold" { 1.2 } else { 1.0 }
+    Area {
+      left,
+      top: baseline - size,
+      right: left + size * weight * F64(percent) / 100.0,
+      bottom: baseline + size / 4.0,
+    }
+  })
 }
 
 fn words_in(elements: [Element]) -> List<Text> {
@@ -98,7 +140,8 @@ fn Grid.boxed_squares(self, path: [F64]) -> List<Square> {
 pub fn center(square: Square) -> Point { Point { x: F64(square.x) + 0.5, y: F64(square.y) + 0.5 } }
 
 fn read_panel(elements: [Element]) -> Panel {
-  floor = elements.first_where(element => element.tag.name == "rect") else panic("no floor")
+  floor = elements[1]
+  expect floor.tag.name == "rect"  // It would cover whatever came before it.
   (left, top) = (floor.number("x"), floor.number("y"))
   (right, bottom) = (left + floor.number("width"), top + floor.number("height"))
   texts = elements.filter(element => element.tag.name == "text")
@@ -120,6 +163,7 @@ fn read_panel(elements: [Element]) -> Panel {
       right: x + right,
       bottom: y + caption[caption.size - 1].number("y"),
     },
+    plan: Area { left: x, top: y, right: x + right, bottom: y + bottom },
     squares: [],
     caption: caption.map(text => text.text),
   }
@@ -154,6 +198,7 @@ fn Panel.read_mark(edit self, grid: Grid, element: Element) {
   if shape.has('H') {
     check_grid_lines(grid, path)
   } else if tag.get("stroke") is none {
+    expect @outlined.is_empty() and @lines.is_empty()  // Walls would cover those.
     @walls.append(grid.boxed_squares(path))
   } else if shape.has('z') {
     @outlined.append(grid.boxed_squares(path))
