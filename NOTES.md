@@ -2,13 +2,19 @@
 
 ## Open questions about the spec
 - **Is this the authors' old function?** None was supplied, so legacy/old_sight.py was written from
-  the spec's description, as Bresenham's line. If theirs differs, it should replace that file.
+  the spec's description, as Bresenham's line. If theirs differs, it should replace that file. It
+  has to supply both `can_see` and `rough_line`, since the reason given for an old ruling comes from
+  the second. If they disagree, the report can say "sees, stepping on C2".
 - **Does "partly hidden" agree with an old "sees"?** The old function only says yes or no. Here a
   partly hidden piece counts as seen, so an old "sees" is wrong only if the target is hidden, and
   an old "can't see" is wrong if even one line is clear.
 - **Which examples are printed in the rulebook?** The maps don't say, so every pair of open squares
-  counts as an example.
-- **Does a line that grazes the corner of a single wall get past it?** Here it does.
+  counts as an example. That's 170 drawings for the courtyard, and over 10,000 for a 20 by 20 map.
+- **Must every figure fit on one sheet of paper?** Here a figure only shrinks to the page's width,
+  so one whose pieces are a dozen or more rows apart can be taller than a sheet.
+- **Does a line that grazes the corner of a single wall get past it?** Here it does, even if it
+  grazes one on each side. So with walls on just B1 and B3, C3 is partly hidden from A1, through a
+  slit of no width. If grazing blocked a line, it would be hidden.
 - **Is a corner that's wedged between two diagonal walls in sight?** Here it is from the target's
   own side of those walls, and isn't from the far side.
 
