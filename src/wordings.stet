@@ -1,0 +1,51 @@
+// The rulings that a rulebook can print under an example, and when each is right.
+import ./pairs { Pair }
+
+// The last two columns say whether each piece sees the other. A wording that only covers the first
+// piece's view has none for the second's.
+pub table Wording  | words: Str         | first_sees: Bool | second_sees: Bool? {
+  visible          | "visible"          | true             | none
+  partly_hidden    | "partly hidden"    | true             | none
+  hidden           | "hidden"           | false            | none
+  sees             | "sees"             | true             | none
+  both_see         | "both see"         | true             | true
+  only_first_sees  | "only first sees"  | true             | false
+  only_second_sees | "only second sees" | false            | true
+  neither_sees     | "neither sees"     | false            | false
+}
+
+// The words may be in either case.
+pub fn Wording.from_words(words: Str) -> Wording? {
+  lower = words.lower_ascii()
+  Wording.all.first_where(wording => wording.words == lower)
+}
+
+// What the book should print in place of this wording, or none if it's right.
+pub fn Wording.correction(self, pair: Pair) -> Wording? {
+  if self == :sees and pair.forward.ruling.verdict().is_seen { return none }
+  truth = if @second_sees is none { on_first_view(pair) } else { on_both_views(pair) }
+  if truth == self { none } else { truth }
+}
+
+fn on_first_view(pair: Pair) -> Wording {
+  match pair.forward.ruling.verdict() {
+    :visible => :visible
+    :partly_hidden => :partly_hidden
+    :hidden => :hidden
+  }
+}
+
+fn on_both_views(pair: Pair) -> Wording {
+  match (pair.forward.ruling.verdict().is_seen, pair.back.ruling.verdict().is_seen) {
+    (true, true) => :both_see
+    (true, false) => :only_first_sees
+    (false, true) => :only_second_sees
+    (false, false) => :neither_sees
+  }
+}
+
+// The old function's yes or no matches this wording, in each view that the wording covers.
+pub fn Wording.agrees_with_old(self, pair: Pair) -> Bool {
+  @first_sees == pair.forward.old_sees
+    and (@second_sees is none or @second_sees == pair.back.old_sees)
+}
