@@ -1,14 +1,18 @@
 // sight compare MAP... [--summary] [--draw FILE]
 // sight pair MAP FIRST SECOND [--draw FILE]
+// sight check LIST
 import cli
 import io
 import system
 import ./board { Board, Square }
 import ./drawing
+import ./examples { Example, Judgment }
+import ./listing { Entry }
 import ./pairs { Pair }
 import ./report
 import ./sheet
 import ./surveys { Survey }
+import ./wordings { Wording }
 
 // Rules on who can see whom, and checks the rulebook's old rulings. A map is a text file with #
 // for a wall and . for an open square. Its top left square is A1.
@@ -18,6 +22,8 @@ type Command =
   | compare(maps: Maps, CompareOptions)  // compare the old and new rules on every pair of squares
   // rule on two squares, such as A1 C2
   | pair(map: cli.File, first: Text, second: Text, PairOptions)
+  // check a list of printed examples, with lines such as: Page 4 | hall.txt | C4 | G5 | visible
+  | check(list: cli.File)
 
 type Maps = List<cli.File> where it.size > 0
 
@@ -34,12 +40,19 @@ Options is cli.Cli { command as "COMMAND" }
 CompareOptions is cli.Cli { draw as "--draw FILE" }
 PairOptions is cli.Cli { draw as "--draw FILE" }
 
-// A map or a square that can't be used.
+// A file, a square or a line of a list that can't be used.
 type BadInput { message: Text }
 
-fn read_map(file: cli.File) -> Board {
-  text = io.read_text(file.path()) catch e { fail BadInput { message: e.unquoted() } }
-  Board.parse(text) catch e { fail BadInput { message: "{file}: {e}" } }
+// A message for each bad line of a list.
+type BadLines { messages: List<Text> }
+
+fn read_input(path: Path) -> Text {
+  io.read_text(path) catch e { fail BadInput { message: e.unquoted() } }
+}
+
+fn read_map(path: Path, name: Str) -> Board {
+  text = read_input(path)
+  Board.parse(text) catch e { fail BadInput { message: "{name}: {e}" } }
 }
 
 fn find_square(board: Board, name: Str) -> Square {
@@ -53,6 +66,13 @@ fn find_square(board: Board, name: Str) -> Square {
 
   if board.is_wall(square.x, square.y) { fail BadInput { message: "{square} is a wall" } }
   square
+}
+
+fn find_squares(board: Board, first_name: Str, second_name: Str) -> (Square, Square) {
+  first = find_square(board, first_name)
+  second = find_square(board, second_name)
+  if first == second { fail BadInput { message: "both pieces are on {first}" } }
+  (first, second)
 }
 
 // A drawing may only replace another drawing or an empty file.
@@ -77,11 +97,9 @@ fn check_output(output: cli.File?, maps: [cli.File]) {
 }
 
 fn rule_on_pair(map: cli.File, first_name: Str, second_name: Str, options: PairOptions) {
-  board = read_map(map)
+  board = read_map(map.path(), "{map}")
   check_output(options.draw, [map])
-  first = find_square(board, first_name)
-  second = find_square(board, second_name)
-  if first == second { fail BadInput { message: "both pieces are on {first}" } }
+  (first, second) = find_squares(board, first_name, second_name)
 
   pair = Pair.judge(board, first, second)
   if options.draw is some(file) {
@@ -93,7 +111,7 @@ fn rule_on_pair(map: cli.File, first_name: Str, second_name: Str, options: PairO
 
 fn compare(maps: [cli.File], options: CompareOptions) {
   // A mistake in the last map is found before any time is spent on the first.
-  boards = maps.map(map => read_map(map))
+  boards = maps.map(map => read_map(map.path(), "{map}"))
   check_output(options.draw, maps)
   surveys = List.filled_by(maps.size, at => Survey("{maps[at]}", boards[at]))
 
@@ -105,21 +123,98 @@ fn compare(maps: [cli.File], options: CompareOptions) {
   io.with_stdout(add => report.write(surveys, options.summary, add))
 }
 
-fn run(command: Command) {
+// A list may name a map anywhere, as the command line may.
+fn listed_path(list: cli.File, map: Str) -> Path {
+  if map.starts_with("/") { return system.any_path(map) }
+  system.any_path("{list.setting().parent_folder()}/{map}")
+}
+
+fn read_listed_map(list: cli.File, map: Str) -> Frozen<Board> {
+  if map.is_empty() { fail BadInput { message: "the example has no map" } }
+  Frozen.of(read_map(listed_path(list, map), map))
+}
+
+// `names` are those of the lines so far, and `boards` are the maps that they've read.
+fn read_example(
+  list: cli.File,
+  line: Str,
+  edit names: Set<Text>,
+  edit boards: Map<Text, Frozen<Board>>,
+) -> Example {
+  entry = Entry.parse(line) else fail BadInput {
+    message: "expected five fields: name | map | first square | second square | ruling",
+  }
+
+  if entry.name.is_empty() { fail BadInput { message: "the example has no name" } }
+  if names.has(entry.name) {
+    fail BadInput { message: "the name '{entry.name}' is repeated" }
+  }
+
+  names.add(entry.name)
+
+  printed = Wording.from_words(entry.ruling) else {
+    known = Wording.all.map(wording => wording.words).join(", ")
+    fail BadInput { message: "unknown ruling '{entry.ruling}', expected one of: {known}" }
+  }
+
+  if not boards.has(entry.map) { boards[entry.map] = read_listed_map(list, entry.map) }
+  board = boards[entry.map]
+  (first, second) = find_squares(board, entry.first, entry.second)
+  Example { name: entry.name, map: entry.map, board, first, second, printed }
+}
+
+fn read_examples(list: cli.File, lines: [Str]) -> List<Example> {
+  var found = List<Example>(), messages = List<Text>()
+  var names = Set<Text>(), boards = Map<Text, Frozen<Board>>()
+  for at, line in lines {
+    if listing.is_ignored(line) { continue }
+    found.push(read_example(list, line, edit names, edit boards)) catch bad {
+      messages.push("{list}: line {at + 1}: {bad.message}")
+    }
+  }
+
+  if not messages.is_empty() { fail BadLines { messages } }
+  if found.is_empty() {
+    fail BadInput { message: "{list}: the list has no examples" }
+  }
+
+  found
+}
+
+// Returns true if every example is right.
+fn check(list: cli.File) -> Bool {
+  text = read_input(list.path())
+  found = read_examples(list, listing.lines(text))
+  judgments = found.map(example => Judgment(example))
+
+  // Unlike `with_stdout`, this lets a closed pipe end in 1, as any other lost output does.
+  report.write_examples("{list}", judgments, part => io.write_stdout(part))
+  not judgments.any(judgment => judgment.is_wrong())
+}
+
+// Returns the exit code.
+fn run(command: Command) -> u8 {
   match command {
     :compare(maps, options) => compare(maps, options)
     :pair(map, first, second, options) => rule_on_pair(map, first, second, options)
+    :check(list) => if not check(list) { return 3 }
   }
+
+  0
+}
+
+fn refuse(messages: [Text]) -> u8 {
+  for message in messages { Log.line("sight: {system.unquoted_line(message)}") }
+  2
 }
 
 fn main() -> u8 {
   options = cli.read<Options>("sight") catch e { return cli.report(e) }
   run(options.command) catch e {
-    return match e {
-      BadInput(bad) => io.report(2, "sight: {system.unquoted_line(bad.message)}")
+    match e {
+      BadInput(bad) => refuse([bad.message])
+      BadLines(bad) => refuse(bad.messages)
       io.Error(lost) => io.report(1, "sight: couldn't write {lost}")
     }
   }
-
-  0
 }

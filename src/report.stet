@@ -2,6 +2,7 @@
 import io
 import printf
 import ./board { Board }
+import ./examples { Judgment }
 import ./lines { Corner, Obstacle }
 import ./old_rule { OldRule }
 import ./pairs { OneWay, Pair, View, has_clear_line }
@@ -37,6 +38,21 @@ fn write_section(heading: Str, board: Board, pairs: [Pair], add: fn([u8]) fails 
   if pairs.is_empty() { return }
   add("\n## {heading}\n")
   for pair in pairs { add("\n{pair_text(board, pair)}") }
+}
+
+pub fn example_totals(judgments: [Judgment]) -> List<Text> {
+  wrong = judgments.count(judgment => judgment.is_wrong())
+  one_ways = judgments.count(judgment => judgment.pair.new_one_way() is not none)
+  [
+    "Examples: {judgments.size.with_commas()}",
+    "Need correcting: {wrong.with_commas()}",
+    "One-way under the new rule: {one_ways.with_commas()}",
+  ]
+}
+
+pub fn write_examples(name: Str, judgments: [Judgment], add: fn([u8]) fails io.Error) {
+  add("# {printf.replace_control_chars(name)}\n")
+  for line in example_totals(judgments) { add("{line}\n") }
 }
 
 pub fn pair_text(board: Board, pair: Pair) -> Text {

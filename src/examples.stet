@@ -1,0 +1,26 @@
+// Judges the examples that a rulebook prints.
+import ./board { Board, Square }
+import ./pairs { Pair }
+import ./wordings { Wording }
+
+// `map` is the path as it's listed. Examples that list the same path share a board.
+pub data Example {
+  name: Text,
+  map: Text,
+  board: Frozen<Board>,
+  first: Square,
+  second: Square,
+  printed: Wording,
+}
+
+// An example, with the rulings that `sight pair` gives for it.
+pub type Judgment { pub readonly example: Example, pub readonly pair: Pair }
+
+pub fn Judgment.new(example: Example) -> Judgment {
+  Judgment { example, pair: Pair.judge(example.board, example.first, example.second) }
+}
+
+// What the book should print, or none if it's right.
+pub fn Judgment.correction(self) -> Wording? { @example.printed.correction(@pair) }
+
+pub fn Judgment.is_wrong(self) -> Bool { @correction() is not none }

@@ -1,0 +1,17 @@
+test is_ignored {
+  ""                          => true
+  " \t\r"                     => true
+  "\u{feff}\r"                => true
+  "// a | m | A1 | B1 | sees" => true
+  "\u{feff}  // indented"     => true
+  "/ a | m | A1 | B1 | sees"  => false
+  "#1 | m | A1 | B1 | sees"   => false
+  "a // b"                    => false
+}
+
+test "a line has five fields, without the spaces around them" {
+  expect Entry.parse("\u{feff} Page 4 |the hall\t| c4|G5 |  Partly Hidden \r")
+    == Entry { name: "Page 4", map: "the hall", first: "c4", second: "G5", ruling: "Partly Hidden" }
+  expect Entry.parse("||||") == Entry { name: "", map: "", first: "", second: "", ruling: "" }
+  expect Entry.parse(each("a", "a | m | A1 | B1", "a | m | A1 | B1 | sees |")) is none
+}
