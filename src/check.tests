@@ -1,6 +1,7 @@
 // These run `sight check` by the real main, and the real Python function, on a simulated machine.
 import server/scenarios { CommandResult, run_command, write_file }
 import ./main
+import ./samples { courtyard }
 
 const post: Str = "....\n.#..\n....\n"
 const nook: Str = "..#.\n.#..\n....\n"
@@ -11,6 +12,7 @@ fn with_book(book: Str, scene: fn()) {
     autostart: false,
     files: [
       ("book.txt", book),
+      ("yard.txt", courtyard),
       ("post.txt", post),
       ("nook.txt", nook),
       ("ragged.txt", "...\n..\n"),
@@ -40,7 +42,7 @@ test "the totals count every example, whichever way its sighting goes" with scen
     e | post.txt | B1 | C2 | both see
     """
   with_book(book, () => {
-    expect run_command("check book.txt")
+    expect run_command("check book.txt --summary")
       == CommandResult { exit_code: 3, stdout: totals("book.txt", 5, 2, 2) }
   })
 }
@@ -58,7 +60,7 @@ test "a map's path starts from the list's folder, and may lead anywhere" with sc
         beside again | post.txt | C2 | B1 | hidden
         """,
     )
-    expect run_command("check rules/book.txt")
+    expect run_command("check rules/book.txt --summary")
       == CommandResult { stdout: totals("rules/book.txt", 5, 0, 0) }
   })
 }
@@ -118,5 +120,238 @@ test "an unreadable list is refused" with scenarios {
     expect run_command("check lost.txt") == refusal(["lost.txt: no such file or folder"])
     expect run_command("check rules") == refusal(["rules: it's a folder"])
     expect run_command("check latin.txt") == refusal(["latin.txt: it isn't UTF-8 text"])
+  })
+}
+
+test "the report has the wrong examples and then the right ones, each in list order"
+    with scenarios {
+  book = """
+    Page 3 | yard.txt | A1 | F1 | visible
+    Page 4 | yard.txt | G5 | C4 | sees
+    Page 5 | yard.txt | B1 | A3 | visible
+    Page 6 | yard.txt | A1 | D2 | hidden
+    Page 7 | yard.txt | A1 | B1 | hidden
+
+    """
+  with_book(book, () => {
+    expect run_command("check book.txt") == CommandResult {
+      exit_code: 3,
+      stdout: """
+        # book.txt
+        Examples: 5
+        Need correcting: 4
+        One-way under the new rule: 1
+
+        ## Examples that need correcting
+
+        Page 4 (yard.txt, G5 and C4): printed "sees", should be "hidden"
+          The old rule agrees with the book.
+          One-way under the old rule: G5 sees C4, but isn't seen back.
+          From G5, C4 is hidden.
+            top left: blocked by E4
+            top right: blocked by E4
+            bottom left: blocked by D5
+            bottom right: blocked by D5
+            old rule: sees, slipping between D5 and E4 (wrong)
+          From C4, G5 is hidden.
+            top left: blocked by E4
+            top right: blocked by E4
+            bottom left: blocked by D5
+            bottom right: blocked where E4 and D5 touch
+            old rule: can't see, stepping on E4 (agrees)
+
+        Page 5 (yard.txt, B1 and A3): printed "visible", should be "partly hidden"
+          The old rule agrees with the book.
+          From B1, A3 is partly hidden.
+            top left: clear
+            top right: clear
+            bottom left: clear
+            bottom right: blocked by B3
+            old rule: sees (agrees)
+          From A3, B1 is visible.
+            top left: clear
+            top right: clear
+            bottom left: clear
+            bottom right: clear
+            old rule: sees (agrees)
+
+        Page 6 (yard.txt, A1 and D2): printed "hidden", should be "partly hidden"
+          The old rule agrees with the book.
+          One-way under the new rule: A1 sees D2, but isn't seen back.
+          From A1, D2 is partly hidden.
+            top left: clear
+            top right: clear
+            bottom left: blocked by C2
+            bottom right: blocked by C2
+            old rule: can't see, stepping on C2 (wrong)
+          From D2, A1 is hidden.
+            top left: blocked by C2
+            top right: blocked by C2
+            bottom left: blocked by C2
+            bottom right: blocked by C2
+            old rule: can't see, stepping on C2 (agrees)
+
+        Page 7 (yard.txt, A1 and B1): printed "hidden", should be "visible"
+          The old rule doesn't agree with the book either.
+          From A1, B1 is visible.
+            top left: clear
+            top right: clear
+            bottom left: clear
+            bottom right: clear
+            old rule: sees (agrees)
+          From B1, A1 is visible.
+            top left: clear
+            top right: clear
+            bottom left: clear
+            bottom right: clear
+            old rule: sees (agrees)
+
+        ## Examples that are right
+
+        Page 3 (yard.txt, A1 and F1): printed "visible", which is right
+          From A1, F1 is visible.
+            top left: clear
+            top right: clear
+            bottom left: clear
+            bottom right: clear
+            old rule: sees (agrees)
+          From F1, A1 is visible.
+            top left: clear
+            top right: clear
+            bottom left: clear
+            bottom right: clear
+            old rule: sees (agrees)
+
+        """,
+    }
+  })
+}
+
+test "a ruling on both views is corrected to another on both" with scenarios {
+  book = """
+    Ambush | post.txt | A1 | D3 | only first sees
+    Stand-off | post.txt | A1 | C2 | only first sees
+    Peeking | post.txt | D3 | A1 | only first sees
+
+    """
+  with_book(book, () => {
+    expect run_command("check book.txt") == CommandResult {
+      exit_code: 3,
+      stdout: """
+        # book.txt
+        Examples: 3
+        Need correcting: 2
+        One-way under the new rule: 2
+
+        ## Examples that need correcting
+
+        Ambush (post.txt, A1 and D3): printed "only first sees", should be "only second sees"
+          The old rule doesn't agree with the book either.
+          One-way under the new rule: D3 sees A1, but isn't seen back.
+          From A1, D3 is hidden.
+            top left: blocked by B2
+            top right: blocked by B2
+            bottom left: blocked by B2
+            bottom right: blocked by B2
+            old rule: can't see, stepping on B2 (agrees)
+          From D3, A1 is partly hidden.
+            top left: blocked by B2
+            top right: clear
+            bottom left: blocked by B2
+            bottom right: blocked by B2
+            old rule: can't see, stepping on B2 (wrong)
+
+        Stand-off (post.txt, A1 and C2): printed "only first sees", should be "both see"
+          The old rule agrees with the book.
+          One-way under the old rule: A1 sees C2, but isn't seen back.
+          From A1, C2 is partly hidden.
+            top left: clear
+            top right: clear
+            bottom left: blocked by B2
+            bottom right: blocked by B2
+            old rule: sees (agrees)
+          From C2, A1 is partly hidden.
+            top left: blocked by B2
+            top right: clear
+            bottom left: blocked by B2
+            bottom right: blocked by B2
+            old rule: can't see, stepping on B2 (wrong)
+
+        ## Examples that are right
+
+        Peeking (post.txt, D3 and A1): printed "only first sees", which is right
+          One-way under the new rule: D3 sees A1, but isn't seen back.
+          From D3, A1 is partly hidden.
+            top left: blocked by B2
+            top right: clear
+            bottom left: blocked by B2
+            bottom right: blocked by B2
+            old rule: can't see, stepping on B2 (wrong)
+          From A1, D3 is hidden.
+            top left: blocked by B2
+            top right: blocked by B2
+            bottom left: blocked by B2
+            bottom right: blocked by B2
+            old rule: can't see, stepping on B2 (agrees)
+
+        """,
+    }
+  })
+}
+
+test "spacing, case, comments, CR LF and a byte-order mark don't show in the report"
+    with scenarios {
+  with_book("", () => {
+    write_file(
+      "rules/book.txt",
+      "\u{feff}// Chapter 2\r\n\r\n#1|maps/the nook.txt|b1|c2|Neither Sees\r\n"
+        + "  #2  |  maps/post.txt  |  b1  |  c2  |  SEES  \r\n",
+    )
+    expect run_command("check rules/book.txt") == CommandResult {
+      stdout: """
+        # rules/book.txt
+        Examples: 2
+        Need correcting: 0
+        One-way under the new rule: 0
+
+        ## Examples that are right
+
+        #1 (maps/the nook.txt, B1 and C2): printed "neither sees", which is right
+          From B1, C2 is hidden.
+            top left: blocked where C1 and B2 touch
+            top right: blocked by C1
+            bottom left: blocked by B2
+            bottom right: blocked where C1 and B2 touch
+            old rule: sees, slipping between C1 and B2 (wrong)
+          From C2, B1 is hidden.
+            top left: blocked where B2 and C1 touch
+            top right: blocked by C1
+            bottom left: blocked by B2
+            bottom right: blocked where B2 and C1 touch
+            old rule: sees, slipping between B2 and C1 (wrong)
+
+        #2 (maps/post.txt, B1 and C2): printed "sees", which is right
+          From B1, C2 is partly hidden.
+            top left: clear
+            top right: clear
+            bottom left: blocked by B2
+            bottom right: clear
+            old rule: sees (agrees)
+          From C2, B1 is partly hidden.
+            top left: clear
+            top right: clear
+            bottom left: blocked by B2
+            bottom right: clear
+            old rule: sees (agrees)
+
+        """,
+    }
+  })
+}
+
+test "an example's name can't hide a line of the report on a terminal" with scenarios {
+  with_book("a\r\u{1b}[2Kb | post.txt | A1 | B1 | sees", () => {
+    expect run_command("check book.txt").stdout.lines()[7]
+      == "a\u{fffd}\u{fffd}[2Kb (post.txt, A1 and B1): printed \"sees\", which is right"
   })
 }

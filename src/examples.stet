@@ -15,6 +15,7 @@ pub data Example {
 
 // An example, with the rulings that `sight pair` gives for it.
 pub type Judgment { pub readonly example: Example, pub readonly pair: Pair }
+  claim @pair.is_true_of(@example.board)
 
 pub fn Judgment.new(example: Example) -> Judgment {
   Judgment { example, pair: Pair.judge(example.board, example.first, example.second) }

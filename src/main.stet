@@ -1,6 +1,6 @@
 // sight compare MAP... [--summary] [--draw FILE]
 // sight pair MAP FIRST SECOND [--draw FILE]
-// sight check LIST
+// sight check LIST [--summary]
 import cli
 import io
 import system
@@ -23,7 +23,7 @@ type Command =
   // rule on two squares, such as A1 C2
   | pair(map: cli.File, first: Text, second: Text, PairOptions)
   // check a list of printed examples, with lines such as: Page 4 | hall.txt | C4 | G5 | visible
-  | check(list: cli.File)
+  | check(list: cli.File, CheckOptions)
 
 type Maps = List<cli.File> where it.size > 0
 
@@ -34,6 +34,10 @@ data CompareOptions {
 
 data PairOptions {
   draw: cli.File?,  // save a drawing of both views, as SVG
+}
+
+data CheckOptions {
+  summary: Bool,  // print only the totals
 }
 
 Options is cli.Cli { command as "COMMAND" }
@@ -182,13 +186,13 @@ fn read_examples(list: cli.File, lines: [Str]) -> List<Example> {
 }
 
 // Returns true if every example is right.
-fn check(list: cli.File) -> Bool {
+fn check(list: cli.File, options: CheckOptions) -> Bool {
   text = read_input(list.path())
   found = read_examples(list, listing.lines(text))
   judgments = found.map(example => Judgment(example))
 
   // Unlike `with_stdout`, this lets a closed pipe end in 1, as any other lost output does.
-  report.write_examples("{list}", judgments, part => io.write_stdout(part))
+  report.write_examples("{list}", judgments, options.summary, part => io.write_stdout(part))
   not judgments.any(judgment => judgment.is_wrong())
 }
 
@@ -197,7 +201,7 @@ fn run(command: Command) -> u8 {
   match command {
     :compare(maps, options) => compare(maps, options)
     :pair(map, first, second, options) => rule_on_pair(map, first, second, options)
-    :check(list) => if not check(list) { return 3 }
+    :check(list, options) => if not check(list, options) { return 3 }
   }
 
   0

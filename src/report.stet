@@ -50,15 +50,64 @@ pub fn example_totals(judgments: [Judgment]) -> List<Text> {
   ]
 }
 
-pub fn write_examples(name: Str, judgments: [Judgment], add: fn([u8]) fails io.Error) {
+pub fn write_examples(
+  name: Str,
+  judgments: [Judgment],
+  is_summary: Bool,
+  add: fn([u8]) fails io.Error,
+) {
   add("# {printf.replace_control_chars(name)}\n")
   for line in example_totals(judgments) { add("{line}\n") }
+  if is_summary { return }
+  wrong = judgments.filter(judgment => judgment.is_wrong())
+  right = judgments.filter(judgment => not judgment.is_wrong())
+  write_example_section("Examples that need correcting", wrong, add)
+  write_example_section("Examples that are right", right, add)
+}
+
+fn write_example_section(heading: Str, judgments: [Judgment], add: fn([u8]) fails io.Error) {
+  if judgments.is_empty() { return }
+  add("\n## {heading}\n")
+  for judgment in judgments { add("\n{example_text(judgment)}") }
+}
+
+fn example_text(judgment: Judgment) -> Text {
+  var text = "{example_title(judgment)}\n"
+  if judgment.is_wrong() { text.add("  {old_rule_note(judgment)}\n") }
+  text + pair_details(judgment.example.board, judgment.pair)
+}
+
+pub fn example_title(judgment: Judgment) -> Text {
+  example = judgment.example
+  name = printf.replace_control_chars(example.name)
+  map = printf.replace_control_chars(example.map)
+  outcome: Text = match judgment.correction() {
+    none => "which is right"
+    some(wording) => "should be \"{wording.words}\""
+  }
+
+  "{name} ({map}, {example.first} and {example.second}): printed \"{example.printed.words}\", {outcome}"
+}
+
+fn old_rule_note(judgment: Judgment) -> Str {
+  if judgment.example.printed.agrees_with_old(judgment.pair) {
+    "The old rule agrees with the book."
+  } else {
+    "The old rule doesn't agree with the book either."
+  }
 }
 
 pub fn pair_text(board: Board, pair: Pair) -> Text {
   proved require pair.is_true_of(board)
 
-  var text = "{pair_title(pair)}\n"
+  "{pair_title(pair)}\n{pair_details(board, pair)}"
+}
+
+// All that's said about a pair below its title.
+fn pair_details(board: Board, pair: Pair) -> Text {
+  proved require pair.is_true_of(board)
+
+  var text = ""
   for note in one_way_notes(pair) { text.add("  {note}\n") }
   for view in [pair.forward, pair.back] {
     text.add("  {view_title(view.ruling)}\n")
