@@ -88,7 +88,7 @@ test "every bad line is reported by its number, with its reason" with scenarios 
     """
   five_fields = "expected five fields: name | map | first square | second square | ruling"
   with_book(book.replace("\n", each("\n", "\r\n")), () => {
-    expect run_command("check book.txt") == refusal([
+    expect run_command("check book.txt {each("", "--summary", "--corrected")}") == refusal([
       "book.txt: line 3: B2 is a wall",
       "book.txt: line 5: unknown ruling 'seen', expected one of: visible, partly hidden, hidden, "
         + "sees, both see, only first sees, only second sees, neither sees",
@@ -353,5 +353,29 @@ test "an example's name can't hide a line of the report on a terminal" with scen
   with_book("a\r\u{1b}[2Kb | post.txt | A1 | B1 | sees", () => {
     expect run_command("check book.txt").stdout.lines()[7]
       == "a\u{fffd}\u{fffd}[2Kb (post.txt, A1 and B1): printed \"sees\", which is right"
+  })
+}
+
+test "the corrected list changes only the wrong rulings, and needs no correcting" with scenarios {
+  mark = each("", "\u{feff}")
+  book = "{mark}// visible | hidden\r\nvisible | post.txt | d2 | b1 |  Visible  \r\n\r\n"
+    + "Two|post.txt|B1|D2|Visible\r\nThree | nook.txt | B1 | C2 | sees\r\n"
+    + "Four | post.txt | A1 | D3 | neither sees"
+  corrected = "{mark}// visible | hidden\r\nvisible | post.txt | d2 | b1 |  partly hidden  \r\n\r\n"
+    + "Two|post.txt|B1|D2|Visible\r\nThree | nook.txt | B1 | C2 | hidden\r\n"
+    + "Four | post.txt | A1 | D3 | only second sees"
+  with_book(book, () => {
+    expect run_command("check book.txt --corrected")
+      == CommandResult { exit_code: 3, stdout: corrected }
+    write_file("book.txt", corrected)
+    expect run_command("check book.txt --corrected") == CommandResult { stdout: corrected }
+  })
+}
+
+test "--summary and --corrected don't go together" with scenarios {
+  with_book("a | post.txt | A1 | B1 | sees", () => {
+    result = run_command("check book.txt --summary --corrected")
+    expect result.exit_code == 2 and result.stdout == ""
+    expect result.stderr.contains("--summary can't be used with --corrected")
   })
 }

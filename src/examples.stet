@@ -1,10 +1,12 @@
 // Judges the examples that a rulebook prints.
 import ./board { Board, Square }
+import ./listing
 import ./pairs { Pair }
 import ./wordings { Wording }
 
 // `map` is the path as it's listed. Examples that list the same path share a board.
 pub data Example {
+  line_index: Size,
   name: Text,
   map: Text,
   board: Frozen<Board>,
@@ -25,3 +27,16 @@ pub fn Judgment.new(example: Example) -> Judgment {
 pub fn Judgment.correction(self) -> Wording? { @example.printed.correction(@pair) }
 
 pub fn Judgment.is_wrong(self) -> Bool { @correction() is not none }
+
+// `lines` are those that the examples were read from.
+pub fn corrected_lines(lines: [Str], judgments: [Judgment]) -> List<Text> {
+  var corrected: List<Text> = lines.map(line => "{line}")
+  for judgment in judgments {
+    at = judgment.example.line_index
+    if judgment.correction() is some(wording) {
+      corrected[at] = listing.with_ruling(lines[at], wording.words)
+    }
+  }
+
+  corrected
+}

@@ -23,3 +23,10 @@ pub fn Entry.parse(line: Str) -> Entry? {
     ruling: ruling.trim(),
   }
 }
+
+// Replaces an example's ruling, and keeps the spaces around it.
+pub fn with_ruling(line: Str, ruling: Str) -> Text {
+  (head, some(field)) = line.cut_last('|') else panic("an example has five fields")
+  rest = field.trim_start()
+  "{head}|{field[..field.size - rest.size]}{ruling}{rest[rest.trim_end().size..]}"
+}

@@ -15,3 +15,9 @@ test "a line has five fields, without the spaces around them" {
   expect Entry.parse("||||") == Entry { name: "", map: "", first: "", second: "", ruling: "" }
   expect Entry.parse(each("a", "a | m | A1 | B1", "a | m | A1 | B1 | sees |")) is none
 }
+
+test with_ruling {
+  "a|m|A1|B1|sees", "hidden"                 => "a|m|A1|B1|hidden"
+  "sees | sees | a1 | b1 | sees", "hidden"   => "sees | sees | a1 | b1 | hidden"
+  "\u{feff}é|m|A1|B1|\t Both See \r", "sees" => "\u{feff}é|m|A1|B1|\t sees \r"
+}

@@ -1,6 +1,6 @@
 // sight compare MAP... [--summary] [--draw FILE]
 // sight pair MAP FIRST SECOND [--draw FILE]
-// sight check LIST [--summary]
+// sight check LIST [--summary] [--corrected]
 import cli
 import io
 import system
@@ -37,8 +37,9 @@ data PairOptions {
 }
 
 data CheckOptions {
-  summary: Bool,  // print only the totals
-}
+  summary: Bool,    // print only the totals
+  corrected: Bool,  // print the list with its wrong rulings put right, in place of the report
+} where not (summary and corrected), "--summary can't be used with --corrected"
 
 Options is cli.Cli { command as "COMMAND" }
 CompareOptions is cli.Cli { draw as "--draw FILE" }
@@ -142,6 +143,7 @@ fn read_listed_map(list: cli.File, map: Str) -> Frozen<Board> {
 fn read_example(
   list: cli.File,
   line: Str,
+  line_index: Size,
   edit names: Set<Text>,
   edit boards: Map<Text, Frozen<Board>>,
 ) -> Example {
@@ -164,7 +166,7 @@ fn read_example(
   if not boards.has(entry.map) { boards[entry.map] = read_listed_map(list, entry.map) }
   board = boards[entry.map]
   (first, second) = find_squares(board, entry.first, entry.second)
-  Example { name: entry.name, map: entry.map, board, first, second, printed }
+  Example { line_index, name: entry.name, map: entry.map, board, first, second, printed }
 }
 
 fn read_examples(list: cli.File, lines: [Str]) -> List<Example> {
@@ -172,7 +174,7 @@ fn read_examples(list: cli.File, lines: [Str]) -> List<Example> {
   var names = Set<Text>(), boards = Map<Text, Frozen<Board>>()
   for at, line in lines {
     if listing.is_ignored(line) { continue }
-    found.push(read_example(list, line, edit names, edit boards)) catch bad {
+    found.push(read_example(list, line, at, edit names, edit boards)) catch bad {
       messages.push("{list}: line {at + 1}: {bad.message}")
     }
   }
@@ -188,11 +190,17 @@ fn read_examples(list: cli.File, lines: [Str]) -> List<Example> {
 // Returns true if every example is right.
 fn check(list: cli.File, options: CheckOptions) -> Bool {
   text = read_input(list.path())
-  found = read_examples(list, listing.lines(text))
+  lines = listing.lines(text)
+  found = read_examples(list, lines)
   judgments = found.map(example => Judgment(example))
 
-  // Unlike `with_stdout`, this lets a closed pipe end in 1, as any other lost output does.
-  report.write_examples("{list}", judgments, options.summary, part => io.write_stdout(part))
+  // Unlike `with_stdout`, `write_stdout` lets a closed pipe end in 1, as other lost output does.
+  if options.corrected {
+    io.write_stdout(examples.corrected_lines(lines, judgments).join("\n"))
+  } else {
+    report.write_examples("{list}", judgments, options.summary, part => io.write_stdout(part))
+  }
+
   not judgments.any(judgment => judgment.is_wrong())
 }
 
