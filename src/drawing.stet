@@ -36,7 +36,23 @@ fn Window.center(self, square: Square) -> (Int, Int) {
   (@x(square.x) + cell / 2, @y(square.y) + cell / 2)
 }
 
+// Enough pixels for a character of a title, in the bold of a wide font.
+table title_room(letter: Char) -> Int {
+  ' ' or 'i' or 'j' or 'l' or 'I' or ',' or '.' or ':' or '/' => 6
+  'f' or 'r' or 't' or '(' or ')' or '"' or '-' => 8
+  'm' or 'w' or 'M' or 'W' => 16
+  'a'..='z' or '0'..='9'   => 10
+  'A'..='Z'                => 13
+  else                     => 17
+}
+
 pub fn figure(board: Board, pair: Pair) -> Html {
+  proved require pair.is_true_of(board)
+
+  titled_figure(board, pair, report.pair_title(pair))
+}
+
+pub fn titled_figure(board: Board, pair: Pair, title: Str) -> Html {
   proved require pair.is_true_of(board)
 
   window = Window.around(board, pair.first(), pair.second())
@@ -48,14 +64,15 @@ pub fn figure(board: Board, pair: Pair) -> Html {
   // The second panel goes beside the first, or below it if they're wide.
   across = if panel_width <= widest_side_by_side { panel_width } else { 0 }
   down = if across == 0 { panel_height } else { 0 }
-  width = margin + across + panel_width
+  title_width = title.char_list().sum(letter => title_room(letter))
+  width = margin + max(across + panel_width, title_width + margin)
   height = top + down + panel_height + 2 * text_line
 
   """
     <svg xmlns="http://www.w3.org/2000/svg" width="{width}" height="{height}"
       viewBox="0 0 {width} {height}" font-family="sans-serif" font-size="13">
     <rect width="{width}" height="{height}" fill="#ffffff"/>
-    {caption(report.pair_title(pair), notes, margin, margin + text_line)}
+    {caption(title, notes, margin, margin + text_line)}
     <g transform="translate({margin} {top})">{panel(board, window, pair.forward)}</g>
     <g transform="translate({margin + across} {top + down})">{panel(board, window, pair.back)}</g>
     <g transform="translate({margin} {top + down + panel_height})" font-size="11" fill="#666666">

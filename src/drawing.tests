@@ -153,3 +153,34 @@ test "so does a small figure from far out on a large map" {
   board = Board.parse(open_row.repeat(10) + ".".repeat(27) + "#..\n" + ".".repeat(26) + "#...\n")
   check_figure(board, at("AA11"), at("AB12"))
 }
+
+// The figure reader has widths for these.
+type Letter = u8 where ' ' <= it <= 'z'
+
+test "a figure holds its whole title, and is otherwise the same" (letters: List<Letter>, run: u8) {
+  board = Board.parse(".#..............\n................")
+  pair = Pair.judge(board, at("A1"), at(each("C2", "P2")))
+  name = letters.map(letter => "{Char(letter)}").join("").repeat(1 + run % 8)
+  title = "Page {name} (maps/hall.txt, A1 and C2): printed \"hidden\", should be \"visible\""
+  plain = read_figure(figure(board, pair).xml())
+  shown = read_figure(titled_figure(board, pair, title).xml())
+  expect shown.heading[0] == title and shown.heading[1..] == plain.heading[1..]
+  expect shown.panels == plain.panels and shown.legend == plain.legend
+  expect shown.lettering.all(line => holds(shown.area, line))
+}
+
+test "a title has room for a long run of any one character" {
+  board = Board.parse("..")
+  title = "a {"{Char(u8(each(32..=122)))}".repeat(300)}."
+  shown = read_figure(titled_figure(board, Pair.judge(board, at("A1"), at("B1")), title).xml())
+  expect shown.heading == [title] and holds(shown.area, shown.lettering[0])
+}
+
+test "an ordinary title doesn't make a figure wider" {
+  board = Board.parse(courtyard)
+  pair = Pair.judge(board, at("C4"), at("G5"))
+  title =
+    "Page 14 (maps/hall.txt, C4 and G5): printed \"only first sees\", should be \"neither sees\""
+  expect read_figure(titled_figure(board, pair, title).xml()).area
+    == read_figure(figure(board, pair).xml()).area
+}
