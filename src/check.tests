@@ -1,5 +1,5 @@
 // These run `sight check` by the real main, and the real Python function, on a simulated machine.
-import server/scenarios { CommandResult, run_command, write_file }
+import server/scenarios { CommandResult, main_host, read_file, run_command, write_file }
 import ./main
 import ./samples { courtyard }
 
@@ -374,8 +374,70 @@ test "the corrected list changes only the wrong rulings, and needs no correcting
 
 test "--summary and --corrected don't go together" with scenarios {
   with_book("a | post.txt | A1 | B1 | sees", () => {
-    result = run_command("check book.txt --summary --corrected")
-    expect result.exit_code == 2 and result.stdout == ""
-    expect result.stderr.contains("--summary can't be used with --corrected")
+    expect run_command("check book.txt --summary --corrected")
+      == refusal(["--summary can't be used with --corrected"])
+  })
+}
+
+const mixed_book: Str = """
+  <Cover> & back | post.txt | A1 | C3 | visible
+  Right | post.txt | A1 | B1 | visible
+  Nook | nook.txt | B1 | C2 | sees
+  """
+
+test "the page has the totals and the wrong examples, whatever is printed" with scenarios {
+  with_book(mixed_book, () => {
+    command = "check book.txt {each("", "--summary", "--corrected")}"
+    expect run_command("{command} --draw page.html") == run_command(command)
+    page = read_file("page.html") else panic("no page")
+    expect page.contains("<h1>book.txt</h1><ul><li>Examples: 3</li><li>Need correcting: 2</li>")
+    expect page.count("<svg") == 2 and not page.contains("Right")
+    expect page.contains(">&lt;Cover&gt; &amp; back (post.txt, A1 and C3): printed ")
+  })
+}
+
+test "the page replaces an earlier drawing, even if every example is right" with scenarios {
+  with_book("a | post.txt | A1 | B1 | sees", () => {
+    write_file("page.html", each("", "<svg/>"))
+    expect run_command("check book.txt --draw page.html").exit_code == 0
+    expect read_file("page.html") is some(page)
+      and page.contains("Need correcting: 0")
+      and not page.contains("<svg")
+  })
+}
+
+test "the page replaces neither the list nor any map" with scenarios {
+  (name, title) = each(
+    ("book.txt", "the list book.txt"),
+    ("rules/../book.txt", "the list book.txt"),
+    ("nook.txt", "the map nook.txt"),
+    ("yard.txt", "yard.txt, which isn't a drawing"),
+  )
+  with_book(mixed_book, () => {
+    before = read_file(name)
+    expect run_command("check book.txt --draw {name}")
+      == refusal(["the drawing would overwrite {title}"])
+    expect read_file(name) == before
+  })
+}
+
+test "nothing is drawn for a list with a bad line" with scenarios {
+  with_book("{mixed_book}\nLast | post.txt | A1 | B2 | sees", () => {
+    expect run_command("check book.txt --draw page.html")
+      == refusal(["book.txt: line 4: B2 is a wall"])
+    expect read_file("page.html") is none
+  })
+}
+
+test "a page that can't be saved ends in 1, and leaves the earlier one" with scenarios {
+  with_book(mixed_book, () => {
+    write_file("page.html", "<svg/>")
+    main_host().edit_disk(disk => { disk.free_bytes = 1000 })
+    expect run_command("check book.txt --draw page.html") == CommandResult {
+      exit_code: 1,
+      stderr: "sight: couldn't write \"page.html\": the disk is full\n",
+    }
+
+    expect read_file("page.html") == "<svg/>"
   })
 }

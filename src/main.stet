@@ -1,6 +1,6 @@
 // sight compare MAP... [--summary] [--draw FILE]
 // sight pair MAP FIRST SECOND [--draw FILE]
-// sight check LIST [--summary] [--corrected]
+// sight check LIST [--summary] [--corrected] [--draw FILE]
 import cli
 import io
 import system
@@ -39,11 +39,13 @@ data PairOptions {
 data CheckOptions {
   summary: Bool,    // print only the totals
   corrected: Bool,  // print the list with its wrong rulings put right, in place of the report
-} where not (summary and corrected), "--summary can't be used with --corrected"
+  draw: cli.File?,  // save drawings of the examples that need correcting, as an HTML page
+}
 
 Options is cli.Cli { command as "COMMAND" }
 CompareOptions is cli.Cli { draw as "--draw FILE" }
 PairOptions is cli.Cli { draw as "--draw FILE" }
+CheckOptions is cli.Cli { draw as "--draw FILE" }
 
 // A file, a square or a line of a list that can't be used.
 type BadInput { message: Text }
@@ -80,12 +82,17 @@ fn find_squares(board: Board, first_name: Str, second_name: Str) -> (Square, Squ
   (first, second)
 }
 
+// A file that's being read, and what a message calls it.
+data Input { path: Path, title: Text }
+
+fn map_input(path: Path, name: Str) -> Input { Input { path, title: "the map {name}" } }
+
 // A drawing may only replace another drawing or an empty file.
-fn check_output(output: cli.File?, maps: [cli.File]) {
+fn check_output(output: cli.File?, inputs: [Input]) {
   file = output else return
-  for map in maps {
-    if io.is_same_file(map.path(), file.path()) {
-      fail BadInput { message: "the drawing would overwrite the map {map}" }
+  for input in inputs {
+    if io.is_same_file(input.path, file.path()) {
+      fail BadInput { message: "the drawing would overwrite {input.title}" }
     }
   }
 
@@ -103,7 +110,7 @@ fn check_output(output: cli.File?, maps: [cli.File]) {
 
 fn rule_on_pair(map: cli.File, first_name: Str, second_name: Str, options: PairOptions) {
   board = read_map(map.path(), "{map}")
-  check_output(options.draw, [map])
+  check_output(options.draw, [map_input(map.path(), "{map}")])
   (first, second) = find_squares(board, first_name, second_name)
 
   pair = Pair.judge(board, first, second)
@@ -117,7 +124,7 @@ fn rule_on_pair(map: cli.File, first_name: Str, second_name: Str, options: PairO
 fn compare(maps: [cli.File], options: CompareOptions) {
   // A mistake in the last map is found before any time is spent on the first.
   boards = maps.map(map => read_map(map.path(), "{map}"))
-  check_output(options.draw, maps)
+  check_output(options.draw, maps.map(map => map_input(map.path(), "{map}")))
   surveys = List.filled_by(maps.size, at => Survey("{maps[at]}", boards[at]))
 
   // The drawing comes first, so that it's saved even if the report's reader stops early.
@@ -189,10 +196,24 @@ fn read_examples(list: cli.File, lines: [Str]) -> List<Example> {
 
 // Returns true if every example is right.
 fn check(list: cli.File, options: CheckOptions) -> Bool {
+  if options.summary and options.corrected {
+    fail BadInput { message: "--summary can't be used with --corrected" }
+  }
+
   text = read_input(list.path())
   lines = listing.lines(text)
   found = read_examples(list, lines)
+
+  // The list has to be named here, since it can begin with `<` as a drawing does.
+  maps = Set.of(found.map(example => example.map))
+  var inputs = maps.map(map => map_input(listed_path(list, map), map))
+  inputs.push(Input { path: list.path(), title: "the list {list}" })
+  check_output(options.draw, inputs)
+
   judgments = found.map(example => Judgment(example))
+  if options.draw is some(file) {
+    io.save_or_print(file.path(), add => sheet.write_examples("{list}", judgments, add))
+  }
 
   // Unlike `with_stdout`, `write_stdout` lets a closed pipe end in 1, as other lost output does.
   if options.corrected {

@@ -1,8 +1,9 @@
-// A printable page with a figure for each pair that needs correcting.
+// A printable page with a figure for each pair or example that needs correcting.
 import io
 import markup
 import ./board { Board }
 import ./drawing
+import ./examples { Judgment }
 import ./pairs { Pair }
 import ./report
 import ./surveys { Survey }
@@ -21,12 +22,24 @@ const opening: Html = """
 pub fn write(surveys: [Survey], add: fn([u8]) fails io.Error) {
   add(opening.text())
   for survey in surveys {
-    totals = report.summary(survey).map(line => list_item(line))
-    heading: Html = "\n<h1>{survey.name}</h1><ul>{totals}</ul>\n"
-    add(heading.text())
+    add(summary(survey.name, report.summary(survey)).text())
     write_section(report.old_one_ways_heading, survey.board, survey.old_one_ways, add)
     write_section(report.other_corrections_heading, survey.board, survey.other_corrections, add)
   }
+}
+
+pub fn write_examples(name: Str, judgments: [Judgment], add: fn([u8]) fails io.Error) {
+  add(opening.text())
+  add(summary(name, report.example_totals(judgments)).text())
+  for judgment in judgments {
+    if not judgment.is_wrong() { continue }
+    title = report.example_title(judgment)
+    add(drawing.titled_figure(judgment.example.board, judgment.pair, title).text())
+  }
+}
+
+fn summary(name: Str, totals: [Text]) -> Html {
+  "\n<h1>{name}</h1><ul>{totals.map(line => list_item(line))}</ul>\n"
 }
 
 fn list_item(text: Str) -> Html { "<li>{text}</li>" }
