@@ -1,7 +1,9 @@
 // These run `sight check` by the real main, and the real Python function, on a simulated machine.
 import server/scenarios { CommandResult, main_host, read_file, run_command, write_file }
+import ./figure_reader { read_figure }
 import ./main
-import ./samples { courtyard }
+import ./model_book { ModelExample }
+import ./samples { AnyMap, courtyard }
 
 const post: Str = "....\n.#..\n....\n"
 const nook: Str = "..#.\n.#..\n....\n"
@@ -439,5 +441,109 @@ test "a page that can't be saved ends in 1, and leaves the earlier one" with sce
     }
 
     expect read_file("page.html") == "<svg/>"
+  })
+}
+
+table Space | text: Str {
+  nothing   | ""
+  one       | " "
+  several   | " \t "
+}
+
+table Filler | text: Str {
+  nothing    | ""
+  blank      | " \r\n"
+  comment    | "// a | map0 | A1 | B1 | hidden\n"
+}
+
+// The choices that make one line of a generated list.
+data Pick {
+  is_second_map: Bool,
+  first: u8,
+  second: u8,
+  ruling: u8,
+  is_upper_case: Bool,
+  before: Space,
+  after: Space,
+  has_cr: Bool,
+  above: Filler,
+}
+
+type Picks = List<Pick> where it.size <= 12
+
+// Returns none if the map has no room for two pieces.
+fn Pick.example(self, name: Str, maps: [AnyMap]) -> ModelExample? {
+  map = if @is_second_map { 1 } else { 0 }
+  board = maps[map].board()
+  var squares = board.open_squares()
+  if squares.size < 2 { return none }
+  a = squares.remove(@first % squares.size)
+  b = squares[@second % squares.size]
+  ModelExample { name, map: "map{map}", board, a, b, printed: model_book.rulings[@ruling % 8] }
+}
+
+fn Pick.in_case(self, text: Str) -> Text {
+  if @is_upper_case { text.upper_ascii() } else { text.lower_ascii() }
+}
+
+fn Pick.line(self, example: ModelExample, ruling: Str) -> Text {
+  fields: List<Text> = [
+    example.name,
+    example.map,
+    @in_case("{example.a}"),
+    @in_case("{example.b}"),
+    ruling,
+  ]
+  spaced = fields.map(field => "{@before.text}{field}{@after.text}")
+  "{@above.text}{spaced.join("|")}{if @has_cr { "\r" } else { "" }}"
+}
+
+// Each figure is the one that `pair` draws, but for its title and the room for that.
+fn check_page(page: Str, examples: [ModelExample]) {
+  parts = page.split_text("<svg").list()
+  items = model_book.totals(examples).join("</li><li>")
+  expect parts[0].ends_with("</style>\n<h1>book.txt</h1><ul><li>{items}</li></ul>\n")
+  wrong = examples.filter(example => example.is_wrong())
+  expect parts.size == 1 + wrong.size
+  for at, example in wrong {
+    expect run_command("pair {example.map} {example.a} {example.b} --draw pair.svg").exit_code == 0
+    plain = read_figure(read_file("pair.svg") else panic("no figure"))
+    shown = read_figure("<svg{parts[at + 1]}")
+    expect shown.heading[0] == example.title() and shown.heading[1..] == plain.heading[1..]
+    expect shown.panels == plain.panels and shown.legend == plain.legend
+  }
+}
+
+test "any list is reported, drawn and corrected as the model says" (
+  maps: [AnyMap; 2],
+  picks: Picks,
+  has_mark: Bool,
+  has_last_line_end: Bool,
+) with scenarios {
+  var examples = List<ModelExample>(), lines = List<Text>(), true_lines = List<Text>()
+  for at, pick in picks {
+    example = pick.example("Page {at}", maps) else continue
+    printed = pick.in_case(example.printed)
+    lines.push(pick.line(example, printed))
+    true_lines.push(
+      pick.line(example, if example.is_wrong() { example.true_ruling() } else { printed })
+    )
+    examples.push(example)
+  }
+
+  if examples.is_empty() { return }
+  start = if has_mark { "\u{feff}" } else { "" }
+  end = if has_last_line_end { "\n" } else { "" }
+  corrected = "{start}{true_lines.join("\n")}{end}"
+  exit_code: u8 = if examples.any(example => example.is_wrong()) { 3 } else { 0 }
+  with_book("{start}{lines.join("\n")}{end}", () => {
+    for at, map in maps { write_file("map{at}", map.board().rows().join("\n")) }
+    expect run_command("check book.txt --draw page.html")
+      == CommandResult { exit_code, stdout: model_book.report("book.txt", examples) }
+    check_page(read_file("page.html") else panic("no page"), examples)
+    expect run_command("check book.txt --corrected")
+      == CommandResult { exit_code, stdout: corrected }
+    write_file("book.txt", corrected)
+    expect run_command("check book.txt --corrected") == CommandResult { stdout: corrected }
   })
 }
