@@ -15,18 +15,48 @@ pub data Example {
   printed: Wording,
 }
 
+pub spec fn Example.is_right(self) -> Bool { @printed.is_true(@board, @first, @second) }
+
 // An example, with the rulings that `sight pair` gives for it.
 pub type Judgment { pub readonly example: Example, pub readonly pair: Pair }
   claim @pair.is_true_of(@example.board)
+  claim @pair.first() == @example.first and @pair.second() == @example.second
 
 pub fn Judgment.new(example: Example) -> Judgment {
+  claim result.example == example
+  claim Pair.judge.calls.size == 1
+  claim any Pair.judge(board, first, second) returned pair {
+    board == example.board
+      and first == example.first
+      and second == example.second
+      and pair == result.pair
+  }
+
   Judgment { example, pair: Pair.judge(example.board, example.first, example.second) }
 }
 
 // What the book should print, or none if it's right.
-pub fn Judgment.correction(self) -> Wording? { @example.printed.correction(@pair) }
+pub fn Judgment.correction(self) -> Wording? {
+  claim (result is none) == @example.is_right()
+  claim if result is some(truth) {
+    truth.is_true(@example.board, @example.first, @example.second)
+  }
 
-pub fn Judgment.is_wrong(self) -> Bool { @correction() is not none }
+  @example.printed.correction(@pair)
+}
+
+pub fn Judgment.is_wrong(self) -> Bool {
+  claim result == not @example.is_right()
+
+  @correction() is not none
+}
+
+pub fn judge_all(examples: [Example]) -> List<Judgment> {
+  claim result.size == examples.size
+    and every at, judgment in result { judgment.example == examples[at] }
+
+  examples.map(example => Judgment(example))
+}
 
 // `lines` are those that the examples were read from.
 pub fn corrected_lines(lines: [Str], judgments: [Judgment]) -> List<Text> {

@@ -6,7 +6,7 @@ import io
 import system
 import ./board { Board, Square }
 import ./drawing
-import ./examples { Example, Judgment }
+import ./examples { Example }
 import ./listing { Entry }
 import ./pairs { Pair }
 import ./report
@@ -210,7 +210,7 @@ fn check(list: cli.File, options: CheckOptions) -> Bool {
   inputs.push(Input { path: list.path(), title: "the list {list}" })
   check_output(options.draw, inputs)
 
-  judgments = found.map(example => Judgment(example))
+  judgments = examples.judge_all(found)
   if options.draw is some(file) {
     io.save_or_print(file.path(), add => sheet.write_examples("{list}", judgments, add))
   }

@@ -78,6 +78,8 @@ fn example_text(judgment: Judgment) -> Text {
 }
 
 pub fn example_title(judgment: Judgment) -> Text {
+  claim result.ends_with(", which is right") == judgment.example.is_right()
+
   example = judgment.example
   name = printf.replace_control_chars(example.name)
   map = printf.replace_control_chars(example.map)
