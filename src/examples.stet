@@ -1,6 +1,6 @@
 // Judges the examples that a rulebook prints.
 import ./board { Board, Square }
-import ./listing
+import ./listing { Entry }
 import ./pairs { Pair }
 import ./wordings { Wording }
 
@@ -16,6 +16,15 @@ pub data Example {
 }
 
 pub spec fn Example.is_right(self) -> Bool { @printed.is_true(@board, @first, @second) }
+
+pub spec fn Example.is_read_from(self, line: Str) -> Bool {
+  Entry.parse(line) is some(entry)
+    and @name == entry.name
+    and @map == entry.map
+    and Square.from_name(entry.first) == @first
+    and Square.from_name(entry.second) == @second
+    and Wording.from_words(entry.ruling) == @printed
+}
 
 // An example, with the rulings that `sight pair` gives for it.
 pub type Judgment { pub readonly example: Example, pub readonly pair: Pair }

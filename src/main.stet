@@ -76,6 +76,10 @@ fn find_square(board: Board, name: Str) -> Square {
 }
 
 fn find_squares(board: Board, first_name: Str, second_name: Str) -> (Square, Square) {
+  claim if succeeds {
+    Square.from_name(first_name) == result.0 and Square.from_name(second_name) == result.1
+  }
+
   first = find_square(board, first_name)
   second = find_square(board, second_name)
   if first == second { fail BadInput { message: "both pieces are on {first}" } }
@@ -154,6 +158,18 @@ fn read_example(
   edit names: Set<Text>,
   edit boards: Map<Text, Frozen<Board>>,
 ) -> Example {
+  claim if succeeds {
+    result.line_index == line_index
+      and result.is_read_from(line)
+      and boards.get(result.map) == result.board
+  }
+
+  // A board is only ever kept under the path that it was read by.
+  claim every map, board in boards {
+    (old boards).get(map) == board
+      or any read_listed_map(_, path) returned loaded { path == map and loaded == board }
+  }
+
   entry = Entry.parse(line) else fail BadInput {
     message: "expected five fields: name | map | first square | second square | ruling",
   }
@@ -177,9 +193,32 @@ fn read_example(
 }
 
 fn read_examples(list: cli.File, lines: [Str]) -> List<Example> {
+  // Each line that isn't ignored gives one example, in order, on the map that the line names.
+  claim if succeeds {
+    result.map(example => Int(example.line_index))
+      == range_list(0, lines.size).filter(at => not listing.is_ignored(lines[at]))
+  }
+
+  claim if succeeds {
+    every example in result {
+      example.line_index < lines.size and example.is_read_from(lines[example.line_index])
+    }
+  }
+
+  claim if succeeds {
+    every example in result {
+      any read_listed_map(_, map) returned board { map == example.map and board == example.board }
+    }
+  }
+
   var found = List<Example>(), messages = List<Text>()
   var names = Set<Text>(), boards = Map<Text, Frozen<Board>>()
   for at, line in lines {
+    invariant if messages.is_empty() {
+      found.map(example => Int(example.line_index))
+        == range_list(0, at).filter(index => not listing.is_ignored(lines[index]))
+    }
+
     if listing.is_ignored(line) { continue }
     found.push(read_example(list, line, at, edit names, edit boards)) catch bad {
       messages.push("{list}: line {at + 1}: {bad.message}")
