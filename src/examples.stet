@@ -26,6 +26,14 @@ pub spec fn Example.is_read_from(self, line: Str) -> Bool {
     and Wording.from_words(entry.ruling) == @printed
 }
 
+// No two are on the same line, either.
+pub spec fn is_in_list_order(examples: [Example], line_count: Int) -> Bool {
+  (every example in examples { example.line_index < line_count })
+    and every i in 0..examples.size, j in i + 1..examples.size {
+      examples[i].line_index < examples[j].line_index
+    }
+}
+
 // An example, with the rulings that `sight pair` gives for it.
 pub type Judgment { pub readonly example: Example, pub readonly pair: Pair }
   claim @pair.is_true_of(@example.board)
@@ -69,11 +77,27 @@ pub fn judge_all(examples: [Example]) -> List<Judgment> {
 
 // `lines` are those that the examples were read from.
 pub fn corrected_lines(lines: [Str], judgments: [Judgment]) -> List<Text> {
+  proved require is_in_list_order(judgments.map(judgment => judgment.example), lines.size)
+  claim result.size == lines.size
+
+  // A wrong example's line gets a true ruling, and every other line stays as it is.
+  claim every judgment in judgments {
+    at = judgment.example.line_index
+    match judgment.correction() {
+      none => result[at] == lines[at]
+      some(truth) => result[at] == listing.with_ruling(lines[at], truth)
+    }
+  }
+
+  claim every at, line in lines {
+    result[at] == line or any judgment in judgments { judgment.example.line_index == at }
+  }
+
   var corrected: List<Text> = lines.map(line => "{line}")
   for judgment in judgments {
     at = judgment.example.line_index
     if judgment.correction() is some(wording) {
-      corrected[at] = listing.with_ruling(lines[at], wording.words)
+      corrected[at] = listing.with_ruling(lines[at], wording)
     }
   }
 

@@ -17,7 +17,7 @@ test "a line has five fields, without the spaces around them" {
 }
 
 test with_ruling {
-  "a|m|A1|B1|sees", "hidden"                 => "a|m|A1|B1|hidden"
-  "sees | sees | a1 | b1 | sees", "hidden"   => "sees | sees | a1 | b1 | hidden"
-  "\u{feff}é|m|A1|B1|\t Both See \r", "sees" => "\u{feff}é|m|A1|B1|\t sees \r"
+  "a|m|A1|B1|sees", :hidden                 => "a|m|A1|B1|hidden"
+  "sees | sees | a1 | b1 | sees", :hidden   => "sees | sees | a1 | b1 | hidden"
+  "\u{feff}é|m|A1|B1|\t Both See \r", :sees => "\u{feff}é|m|A1|B1|\t sees \r"
 }

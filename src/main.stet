@@ -193,6 +193,8 @@ fn read_example(
 }
 
 fn read_examples(list: cli.File, lines: [Str]) -> List<Example> {
+  claim if succeeds { examples.is_in_list_order(result, lines.size) }
+
   // Each line that isn't ignored gives one example, in order, on the map that the line names.
   claim if succeeds {
     result.map(example => Int(example.line_index))
@@ -214,6 +216,17 @@ fn read_examples(list: cli.File, lines: [Str]) -> List<Example> {
   var found = List<Example>(), messages = List<Text>()
   var names = Set<Text>(), boards = Map<Text, Frozen<Board>>()
   for at, line in lines {
+    invariant examples.is_in_list_order(found, at)
+    invariant every map, board in boards {
+      any read_listed_map(_, path) returned loaded { path == map and loaded == board }
+    }
+
+    invariant every example in found {
+      any read_listed_map(_, path) returned loaded {
+        path == example.map and loaded == example.board
+      }
+    }
+
     invariant if messages.is_empty() {
       found.map(example => Int(example.line_index))
         == range_list(0, at).filter(index => not listing.is_ignored(lines[index]))

@@ -52,6 +52,11 @@ pub fn Wording.from_words(words: Str) -> Wording? {
   Wording.all.first_where(wording => wording.words == lower)
 }
 
+// A correction is read back as the wording that it was written for.
+pub proof fn words_read_back(wording: Wording) {
+  claim Wording.from_words(wording.words) == wording
+}
+
 // What the book should print in place of this wording, or none if it's right.
 pub fn Wording.correction(self, pair: Pair) -> Wording? {
   claim every board: Board {
