@@ -1,4 +1,5 @@
 // The lines of a list of examples, such as: Page 4 | maps/hall.txt | C4 | G5 | visible
+import ./proofs/fields { head_decides, is_skipped, trims_to }
 import ./wordings { Wording }
 
 // A line's fields, without the spaces around them.
@@ -35,7 +36,7 @@ pub fn Entry.parse(line: Str) -> Entry? {
 pub fn with_ruling(line: Str, wording: Wording) -> Text {
   claim if Entry.parse(line) returns entry {
     if Entry.parse(result) returns corrected {
-      if entry is some(fields) { corrected == Entry { ..fields, ruling: wording.words } }
+      if entry is some(listed) { corrected == Entry { ..listed, ruling: wording.words } }
     }
   }
 
@@ -46,6 +47,8 @@ pub fn with_ruling(line: Str, wording: Wording) -> Text {
   rest = field.trim_start()
   before = field[..field.size - rest.size]
   after = rest[rest.trim_end().size..]
+
+  // Only the last field changes, and it still has no bar in it.
   spec new_field = before.bytes + wording.words.bytes + after.bytes
   prove line.bytes == head.bytes + ['|'] + field.bytes
   prove not field.bytes.has('|') and not new_field.has('|')
@@ -54,41 +57,4 @@ pub fn with_ruling(line: Str, wording: Wording) -> Text {
   proof trims_to(before, wording.words, after)
   proof head_decides(head, field, new_field)
   "{head}|{before}{wording.words}{after}"
-}
-
-spec fn is_spaces(text: [u8]) -> Bool {
-  every byte in text { byte is ' ' | '\t' | '\n' | '\r' | 12 }
-}
-
-proof fn trims_to(before: [u8], words: [u8], after: [u8]) {
-  require is_spaces(before), is_spaces(after), words.size > 0
-  require 'a' <= words[0] <= 'z', 'a' <= words[words.size - 1] <= 'z'
-  claim (before + words + after).trim() == words
-}
-
-spec fn content_of(line: [u8]) -> [u8] {
-  (if line.starts_with("\u{feff}") { line[3..] } else { line }).trim_start_chars(spaces)
-}
-
-const spaces = ascii_set(" \t\n\r\u{c}")
-
-spec fn is_skipped(line: [u8]) -> Bool {
-  content_of(line).size == 0 or content_of(line).starts_with("//")
-}
-
-proof fn head_decides(head: [u8], field: [u8], other: [u8]) {
-  claim is_skipped(head + ['|'] + field) == is_skipped(head + ['|'] + other)
-}
-
-// Lines that are joined read back as the same lines.
-pub proof fn lines_read_back(all: [[u8]]) {
-  require all.size > 0, every line in all { not line.has('\n') }
-  claim all.join("\n").parts('\n') == all
-
-  if all.size == 1 {
-    parts_one(all[0], '\n')
-  } else {
-    lines_read_back(all[..all.size - 1])
-    parts_join(all[..all.size - 1].join("\n"), '\n', all[all.size - 1])
-  }
 }
