@@ -47,7 +47,7 @@ None. The owner settled the earlier ones as the program behaves, and they're amo
 - Names that differ in case are different. A name is taken by the first line of five fields that
   has it, even a bad one. Two examples may have the same position, and both count in the totals.
 - A bad line gets one reason, the first of: its fields, its name, its ruling, its map, its squares.
-- A control character in a list's, an example's or a map's name is shown as U+FFFD in a report or a
+- A control character in an example's name or map path is shown as U+FFFD in the report and in a
   figure's title. `--corrected` keeps it.
 - A figure is made wider if its title needs the room.
 - `check --corrected` exits by the list that it was given, so with 3 if it corrected anything.

@@ -5,6 +5,7 @@ import ./main
 import ./model_book { ModelExample }
 import ./samples { AnyMap, courtyard }
 
+const readme: Str = embed "../README.md"
 const post: Str = "....\n.#..\n....\n"
 const nook: Str = "..#.\n.#..\n....\n"
 
@@ -348,6 +349,18 @@ test "spacing, case, comments, CR LF and a byte-order mark don't show in the rep
 
         """,
     }
+  })
+}
+
+test "the README's list gives the line that it shows" with scenarios {
+  (_, some(rest)) = readme.cut_text("## Checking the rulebook's examples") else panic("no section")
+  [list, _command, title] = rest.split_text("\n\n").filter(block => block.starts_with("    "))
+    else panic("not three samples")
+  with_book(list, () => {
+    write_file("maps/courtyard.txt", courtyard)
+    result = run_command("check book.txt")
+    expect result.stdout.starts_with(totals("book.txt", 2, 1, 1))
+    expect result.stdout.lines().has(title.trim())
   })
 }
 
