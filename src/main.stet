@@ -263,11 +263,16 @@ fn check(list: cli.File, options: CheckOptions) -> Bool {
   check_output(options.draw, inputs)
 
   judgments = examples.judge_all(found)
+
+  // Printing by `write_stdout` lets a closed pipe end in 1, as other lost output does, and not 141.
   if options.draw is some(file) {
-    io.save_or_print(file.path(), add => sheet.write_examples("{list}", judgments, add))
+    if "{file}" is "/dev/stdout" | "/dev/fd/1" {
+      sheet.write_examples("{list}", judgments, part => io.write_stdout(part))
+    } else {
+      io.save_or_print(file.path(), add => sheet.write_examples("{list}", judgments, add))
+    }
   }
 
-  // Unlike `with_stdout`, `write_stdout` lets a closed pipe end in 1, as other lost output does.
   if options.corrected {
     io.write_stdout(examples.corrected_lines(lines, judgments).join("\n"))
   } else {

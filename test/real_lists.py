@@ -57,7 +57,7 @@ with open(book, "a") as end_of_book:
 assert book.read_text("utf-8") == text
 
 # Output that's lost ends in 1, and not in the 3 that these examples would give.
-for options in [[], ["--summary"], ["--corrected"]]:
+for options in [[], ["--summary"], ["--corrected"], ["--draw", "/dev/stdout"]]:
     with open("/dev/full", "w") as full:
         sight(1, "check", book, *options, stdout=full)
     reader, writer = os.pipe()
