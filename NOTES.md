@@ -1,7 +1,10 @@
 # Notes
 
 ## Open questions about the spec
-None. The owner settled the earlier ones as the program behaves, and they're among the rules below.
+- Should `pair --first-only` name a one-way sighting? Its ticket asks for just a title and one view,
+  but SPEC.md and rule 4 say that any one-way sighting is identified, and none of the ticket's cases
+  has one. So the "One-way under…" lines stay, in the text and the figure, though they tell of the
+  view back. Leaving them out would need an exception to rule 4.
 
 ## Rules that must always hold
 1. Rotating or mirroring a map never changes a new ruling.
@@ -19,6 +22,8 @@ None. The owner settled the earlier ones as the program behaves, and they're amo
 8. The corrected list, checked in the original's place, needs no correcting, and no right example in
    it has changed.
 9. `check` and `pair` never disagree on a ruling, its lines or a one-way sighting.
+10. The first piece's view, printed or drawn, is the same with `pair --first-only` as without it.
+11. A figure says what the text says.
 
 ## Other rules
 - Only walls block sight. Pieces don't, and no piece stands on a wall.
@@ -49,6 +54,9 @@ None. The owner settled the earlier ones as the program behaves, and they're amo
 - A bad line gets one reason, the first of: its fields, its name, its ruling, its map, its squares.
 - A control character in an example's name or map path is shown as U+FFFD in the report and in a
   figure's title. `--corrected` keeps it.
-- A figure is made wider if its title needs the room.
+- A figure is made wider if its title needs the room, and with `--first-only` if any of its text
+  does.
+- With `--first-only`, the title goes by the first view alone. So it can say that the old ruling
+  stands above a one-way note, for a pair whose view back needs correcting.
 - `check --corrected` exits by the list that it was given, so with 3 if it corrected anything.
   `--draw` makes the same page with `--corrected` or `--summary` as without.
