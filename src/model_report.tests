@@ -19,6 +19,15 @@ pub fn heading(board: Board, a: Square, b: Square) -> List<Text> {
   lines
 }
 
+// The same for `a`'s view alone.
+pub fn first_heading(board: Board, a: Square, b: Square) -> List<Text> {
+  is_wrong = old_sees(board, a, b) != sees(board, a, b)
+  var lines = heading(board, a, b)
+  lines[0] =
+    "{a} looking at {b}: {if is_wrong { "needs correcting" } else { "the old ruling stands" }}"
+  lines
+}
+
 // The verdict, its four lines and the old ruling.
 pub fn view(board: Board, viewer: Square, target: Square) -> List<Text> {
   verdict = match model.clear_line_count(board, viewer, target) {
@@ -66,6 +75,11 @@ fn old_answer(board: Board, viewer: Square, target: Square) -> Text {
 pub fn pair(board: Board, a: Square, b: Square) -> Text {
   views = [view(board, a, b), view(board, b, a)].map(lines => lines.join("\n    "))
   (heading(board, a, b) + views).join("\n  ") + "\n"
+}
+
+// All that `sight pair --first-only` prints.
+pub fn first_only(board: Board, a: Square, b: Square) -> Text {
+  "{first_heading(board, a, b).join("\n  ")}\n  {view(board, a, b).join("\n    ")}\n"
 }
 
 // What `sight compare` should find on one map. The pairs are in reading order.

@@ -74,7 +74,8 @@ fn write_example_section(heading: Str, judgments: [Judgment], add: fn([u8]) fail
 fn example_text(judgment: Judgment) -> Text {
   var text = "{example_title(judgment)}\n"
   if judgment.is_wrong() { text.add("  {old_rule_note(judgment)}\n") }
-  text + pair_details(judgment.example.board, judgment.pair)
+  pair = judgment.pair
+  text + pair_details(judgment.example.board, pair, [pair.forward, pair.back])
 }
 
 pub fn example_title(judgment: Judgment) -> Text {
@@ -102,16 +103,23 @@ fn old_rule_note(judgment: Judgment) -> Str {
 pub fn pair_text(board: Board, pair: Pair) -> Text {
   proved require pair.is_true_of(board)
 
-  "{pair_title(pair)}\n{pair_details(board, pair)}"
+  "{pair_title(pair)}\n{pair_details(board, pair, [pair.forward, pair.back])}"
 }
 
-// All that's said about a pair below its title.
-fn pair_details(board: Board, pair: Pair) -> Text {
+pub fn first_view_text(board: Board, pair: Pair) -> Text {
   proved require pair.is_true_of(board)
+
+  "{first_view_title(pair)}\n{pair_details(board, pair, [pair.forward])}"
+}
+
+// All that's said about a pair below its title. A one-way sighting is always named, whichever of
+// the pair's views are shown.
+fn pair_details(board: Board, pair: Pair, views: [View]) -> Text {
+  proved require every view in views { view.ruling.is_true_of(board) }
 
   var text = ""
   for note in one_way_notes(pair) { text.add("  {note}\n") }
-  for view in [pair.forward, pair.back] {
+  for view in views {
     text.add("  {view_title(view.ruling)}\n")
     for detail in view_details(board, view) { text.add("    {detail}\n") }
   }
@@ -125,6 +133,14 @@ pub fn pair_title(pair: Pair) -> Text {
 
   outcome = if pair.needs_correcting() { "needs correcting" } else { "the old rulings stand" }
   "{pair.first()} and {pair.second()}: {outcome}"
+}
+
+pub fn first_view_title(pair: Pair) -> Text {
+  spec stands = is_old_right(pair.forward)
+  claim result.ends_with(if stands { ": the old ruling stands" } else { ": needs correcting" })
+
+  outcome = if pair.forward.is_old_wrong() { "needs correcting" } else { "the old ruling stands" }
+  "{pair.first()} looking at {pair.second()}: {outcome}"
 }
 
 pub fn one_way_notes(pair: Pair) -> List<Text> {

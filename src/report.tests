@@ -26,6 +26,24 @@ test "every pair is put into the model's words, from either end" (map: SmallMap)
   }
 }
 
+test "a first view is put into the model's words, which are those of the whole pair" (
+  map: SmallMap,
+) {
+  board = map.board()
+  for a in board.open_squares() {
+    for b in board.open_squares() {
+      if a == b { continue }
+      pair = Pair.judge(board, a, b)
+      text = first_view_text(board, pair)
+      expect text == model_report.first_only(board, a, b)
+
+      // Below the title, it only lacks the six lines of the view back.
+      whole = pair_text(board, pair).lines()
+      expect text.lines()[1..] == whole[1..whole.size - 6]
+    }
+  }
+}
+
 test "a map's name can't add a line to the report" {
   var printed = List<u8>()
   write(
