@@ -1,4 +1,4 @@
-// Draws a pair as an SVG figure, with a panel for each piece's view.
+// Draws a pair as an SVG figure, with a panel for each piece's view, or for just the first's.
 import markup
 import ./board { Board, Square, column_name }
 import ./lines { Corner, Line, Obstacle }
@@ -13,6 +13,11 @@ const label_room = 24
 const text_line = 18
 const caption_width = 400
 const widest_side_by_side = 520
+const font_size = 13
+const key_font_size = 11
+
+const marks_key = "The dot is looking at the ring. The old rule stepped on the outlined squares."
+const lines_key = "Solid lines are clear, and dashed ones are blocked at the cross."
 
 // The part of the map that's drawn: columns left..right of rows top..bottom.
 data Window { left: Size, top: Size, right: Size, bottom: Size }
@@ -46,6 +51,21 @@ table title_room(letter: Char) -> Int {
   else                     => 17
 }
 
+fn title_width(title: Str) -> Int { title.char_list().sum(letter => title_room(letter)) }
+
+// Enough room for a character of the report's words, not in bold, as a percentage of the font size.
+table plain_room(letter: Char) -> Int {
+  ' ' or 'i' or 'j' or 'l' or ',' or '.' or ':' => 34
+  'f' or 'r' or 't' or '(' or ')' or '-' => 42
+  'm' or 'w' or 'M' or 'W'               => 100
+  'a'..='z' or '0'..='9'                 => 64
+  else                                   => 80
+}
+
+fn plain_width(line: Str, size: Int) -> Int {
+  (size * line.char_list().sum(letter => plain_room(letter))).ceil_div(100)
+}
+
 pub fn figure(board: Board, pair: Pair) -> Html {
   proved require pair.is_true_of(board)
 
@@ -54,6 +74,29 @@ pub fn figure(board: Board, pair: Pair) -> Html {
 
 pub fn titled_figure(board: Board, pair: Pair, title: Str) -> Html {
   proved require pair.is_true_of(board)
+
+  lay_out(board, pair, [pair.forward, pair.back], title, title_width(title))
+}
+
+pub fn first_view_figure(board: Board, pair: Pair) -> Html {
+  proved require pair.is_true_of(board)
+
+  // One panel can be narrower than the key, a note or its own caption, so they're measured too.
+  title = report.first_view_title(pair)
+  var width =
+    max(title_width(title), label_room + title_width(report.view_title(pair.forward.ruling)))
+  for line in [marks_key, lines_key] { width = max(width, plain_width(line, key_font_size)) }
+  for note in report.one_way_notes(pair) { width = max(width, plain_width(note, font_size)) }
+  for detail in report.view_details(board, pair.forward) {
+    width = max(width, label_room + plain_width(detail, font_size))
+  }
+
+  lay_out(board, pair, [pair.forward], title, width)
+}
+
+// The figure has a panel for each of `views`, and at least `text_width` between its margins.
+fn lay_out(board: Board, pair: Pair, views: [View], title: Str, text_width: Int) -> Html {
+  proved require every view in views { view.ruling.is_true_of(board) }
 
   window = Window.around(board, pair.first(), pair.second())
   notes = report.one_way_notes(pair)
@@ -64,20 +107,25 @@ pub fn titled_figure(board: Board, pair: Pair, title: Str) -> Html {
   // The second panel goes beside the first, or below it if they're wide.
   across = if panel_width <= widest_side_by_side { panel_width } else { 0 }
   down = if across == 0 { panel_height } else { 0 }
-  title_width = title.char_list().sum(letter => title_room(letter))
-  width = margin + max(across + panel_width, title_width + margin)
-  height = top + down + panel_height + 2 * text_line
+  var panels = List<Html>()
+  for at, view in views {
+    place = "{margin + at * across} {top + at * down}"
+    panels.push("<g transform=\"translate({place})\">{panel(board, window, view)}</g>\n")
+  }
+
+  last = views.size - 1
+  key_top = top + last * down + panel_height
+  width = margin + max(last * across + panel_width, text_width + margin)
+  height = key_top + 2 * text_line
 
   """
     <svg xmlns="http://www.w3.org/2000/svg" width="{width}" height="{height}"
-      viewBox="0 0 {width} {height}" font-family="sans-serif" font-size="13">
+      viewBox="0 0 {width} {height}" font-family="sans-serif" font-size="{font_size}">
     <rect width="{width}" height="{height}" fill="#ffffff"/>
     {caption(title, notes, margin, margin + text_line)}
-    <g transform="translate({margin} {top})">{panel(board, window, pair.forward)}</g>
-    <g transform="translate({margin + across} {top + down})">{panel(board, window, pair.back)}</g>
-    <g transform="translate({margin} {top + down + panel_height})" font-size="11" fill="#666666">
-    <text>The dot is looking at the ring. The old rule stepped on the outlined squares.</text>
-    <text y="{text_line}">Solid lines are clear, and dashed ones are blocked at the cross.</text>
+    {panels}<g transform="translate({margin} {key_top})" font-size="{key_font_size}" fill="#666666">
+    <text>{marks_key}</text>
+    <text y="{text_line}">{lines_key}</text>
     </g>
     </svg>
     """

@@ -1,4 +1,4 @@
-import ./figure_reader { Area, Panel, Point, center, read_figure }
+import ./figure_reader { Area, Figure, Panel, Point, center, read_figure }
 import ./model
 import ./model_report
 import ./samples { AnyMap, at, courtyard }
@@ -98,7 +98,8 @@ fn are_apart(a: Area, b: Area) -> Bool {
 }
 
 fn check_figure(board: Board, a: Square, b: Square) {
-  shown = read_figure(figure(board, Pair.judge(board, a, b)).xml())
+  pair = Pair.judge(board, a, b)
+  shown = read_figure(figure(board, pair).xml())
   [first, second] = shown.panels else panic("not two panels")
   expect shown.heading == model_report.heading(board, a, b)
   check_panel(first, board, a, b)
@@ -113,15 +114,40 @@ fn check_figure(board: Board, a: Square, b: Square) {
   // Neither panel is cut off, or covered by the other.
   expect holds(shown.area, first.area) and holds(shown.area, second.area)
   expect first.area.right <= second.area.left or first.area.bottom <= second.area.top
+  check_lettering(shown)
+  check_first_view(board, pair, shown)
+}
 
-  // Nor is any line of text, and none runs into another or into a panel's squares.
+// No line of text is cut off, or runs into another or into a panel's squares.
+fn check_lettering(shown: Figure) {
   expect shown.lettering.size
-    == shown.heading.size + first.caption.size + second.caption.size + shown.legend.size
+    == shown.heading.size + shown.panels.sum(panel => panel.caption.size) + shown.legend.size
   for index, line in shown.lettering {
     expect holds(shown.area, line)
-    expect are_apart(line, first.plan) and are_apart(line, second.plan)
+    expect shown.panels.all(panel => are_apart(line, panel.plan))
     expect shown.lettering[..index].all(other => are_apart(line, other))
   }
+}
+
+// `both` is the pair's figure with both views.
+fn check_first_view(board: Board, pair: Pair, both: Figure) {
+  shown = read_figure(first_view_figure(board, pair).xml())
+  expect shown.heading == model_report.first_heading(board, pair.first(), pair.second())
+  expect shown.panels == [both.panels[0]] and shown.legend == both.legend
+  expect holds(shown.area, shown.panels[0].area)
+  check_lettering(shown)
+
+  // The key is as near to the panel, and to the bottom edge, as it was to the second panel.
+  expect key_gaps(shown) == key_gaps(both)
+
+  // The width is that of the widest thing in it, with a margin and a tenth to spare at most.
+  widest = shown.lettering.map(line => line.right).max() else panic("no text")
+  expect shown.area.right <= max(1.1 * widest, shown.panels[0].area.right) + 16.0
+}
+
+fn key_gaps(shown: Figure) -> (F64, F64) {
+  key = shown.lettering.last_items(2)
+  (key[0].top - shown.panels[shown.panels.size - 1].area.bottom, shown.area.bottom - key[1].bottom)
 }
 
 test "every figure of the courtyard shows the position that it rules on" {
@@ -152,6 +178,19 @@ test "so does a small figure from far out on a large map" {
   open_row = ".".repeat(30) + "\n"
   board = Board.parse(open_row.repeat(10) + ".".repeat(27) + "#..\n" + ".".repeat(26) + "#...\n")
   check_figure(board, at("AA11"), at("AB12"))
+}
+
+// The first pair has a one-way note, and the second a long reason for its old ruling.
+test "a first view's text fits when long names push it past the key" {
+  (ending, across) = each((".#.\n...", 2), (".#.\n#..", 1))
+  indent = ".".repeat(600)
+  rows = List.filled(10_000, "{indent}...") + ending.lines().map(row => "{indent}{row}")
+  board = Board.parse(rows.join("\n"))
+  pair = Pair.judge(board, at("WC10001"), Square { x: 600 + across, y: 10_001 })
+  check_first_view(board, pair, read_figure(figure(board, pair).xml()))
+  expect read_figure(first_view_figure(board, pair).xml()).lettering.max_by(line => line.right)
+      is some(widest)
+    and widest.right > 440.0
 }
 
 // The figure reader has widths for these.

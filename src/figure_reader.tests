@@ -65,16 +65,18 @@ fn groups(svg: Str) -> List<List<Element>> {
 }
 
 pub fn read_figure(svg: Str) -> Figure {
-  [top, first, second, legend] = groups(svg) else panic("not two panels and a legend")
+  found = groups(svg)
+  expect found.size is 3 | 4  // The heading, one or two panels, and the legend.
+  top = found[0]
   [left, upper, width, height] = numbers(top[0].tag.get("viewbox") else "") else panic("no viewBox")
   expect top[1].tag.name == "rect"  // The background would cover whatever came before it.
   font_size = top[0].number("font-size")
   Figure {
     area: Area { left, top: upper, right: left + width, bottom: upper + height },
     heading: words_in(top),
-    panels: [read_panel(first), read_panel(second)],
-    legend: words_in(legend),
-    lettering: [top, first, second, legend].flat_map(group => lettering_in(group, font_size)),
+    panels: found[1..found.size - 1].map(group => read_panel(group)),
+    legend: words_in(found[found.size - 1]),
+    lettering: found.flat_map(group => lettering_in(group, font_size)),
   }
 }
 
