@@ -1,5 +1,5 @@
 // sight compare MAP... [--summary] [--draw FILE]
-// sight pair MAP FIRST SECOND [--draw FILE]
+// sight pair MAP FIRST SECOND [--first-only] [--draw FILE]
 // sight check LIST [--summary] [--corrected] [--draw FILE]
 import cli
 import io
@@ -33,7 +33,8 @@ data CompareOptions {
 }
 
 data PairOptions {
-  draw: cli.File?,  // save a drawing of both views, as SVG
+  first_only: Bool,  // print and draw only the first piece's view of the second
+  draw: cli.File?,   // save a drawing of both views, as SVG
 }
 
 data CheckOptions {
@@ -119,10 +120,22 @@ fn rule_on_pair(map: cli.File, first_name: Str, second_name: Str, options: PairO
 
   pair = Pair.judge(board, first, second)
   if options.draw is some(file) {
-    io.save_or_print(file.path(), add => add(drawing.figure(board, pair).xml()))
+    figure = if options.first_only {
+      drawing.first_view_figure(board, pair)
+    } else {
+      drawing.figure(board, pair)
+    }
+
+    io.save_or_print(file.path(), add => add(figure.xml()))
   }
 
-  io.with_stdout(add => add(report.pair_text(board, pair)))
+  text = if options.first_only {
+    report.first_view_text(board, pair)
+  } else {
+    report.pair_text(board, pair)
+  }
+
+  io.with_stdout(add => add(text))
 }
 
 fn compare(maps: [cli.File], options: CompareOptions) {

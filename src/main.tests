@@ -2,6 +2,7 @@
 import server/scenarios {
   CommandResult, main_host, read_file, read_file_bytes, run_command, write_file,
 }
+import ./figure_reader { read_figure }
 import ./model_report
 import ./samples { AnyMap, SmallMap, courtyard }
 
@@ -75,6 +76,132 @@ test "a one-way sighting is named, with the rule that it's under" with scenarios
     ]
     expect run_command("pair pillar A2 E2").stdout.lines()[..2]
       == ["A2 and E2: the old rulings stand", "  From A2, E2 is visible."]
+  })
+}
+
+fn printed_by(command: Str) -> Text {
+  result = run_command(command)
+  expect result.exit_code == 0 and result.stderr == ""
+  result.stdout
+}
+
+test "--first-only prints a title and the first piece's view" with scenarios {
+  with_maps(() => {
+    expect printed_by("pair courtyard A1 B1 --first-only") == """
+      A1 looking at B1: the old ruling stands
+        From A1, B1 is visible.
+          top left: clear
+          top right: clear
+          bottom left: clear
+          bottom right: clear
+          old rule: sees (agrees)
+
+      """
+    expect printed_by("pair courtyard B2 C3 --first-only") == """
+      B2 looking at C3: needs correcting
+        From B2, C3 is hidden.
+          top left: blocked where C2 and B3 touch
+          top right: blocked by C2
+          bottom left: blocked by B3
+          bottom right: blocked where C2 and B3 touch
+          old rule: sees, slipping between C2 and B3 (wrong)
+
+      """
+    expect printed_by("pair courtyard C1 A2 --first-only --draw one.svg") == """
+      C1 looking at A2: the old ruling stands
+        From C1, A2 is visible.
+          top left: clear
+          top right: clear
+          bottom left: clear
+          bottom right: clear
+          old rule: sees (agrees)
+
+      """
+    expect printed_by("pair courtyard a2 c1 --draw one.svg --first-only") == """
+      A2 looking at C1: the old ruling stands
+        From A2, C1 is partly hidden.
+          top left: clear
+          top right: clear
+          bottom left: clear
+          bottom right: blocked by C2
+          old rule: sees (agrees)
+
+      """
+    expect printed_by("pair courtyard B1 A6 --first-only") == """
+      B1 looking at A6: needs correcting
+        From B1, A6 is partly hidden.
+          top left: clear
+          top right: blocked by B3
+          bottom left: blocked by B3
+          bottom right: blocked by B3
+          old rule: can't see, stepping on B3 (wrong)
+
+      """
+    expect printed_by("pair courtyard D3 A3 --first-only") == """
+      D3 looking at A3: the old ruling stands
+        From D3, A3 is hidden.
+          top left: blocked by B3
+          top right: blocked by B3
+          bottom left: blocked by B3
+          bottom right: blocked by B3
+          old rule: can't see, stepping on B3 (agrees)
+
+      """
+  })
+}
+
+test "--first-only still names a one-way sighting, and its title goes by one view" with scenarios {
+  with_maps(() => {
+    expect printed_by("pair courtyard C4 G5 --first-only").lines()[..3] == [
+      "C4 looking at G5: the old ruling stands",
+      "  One-way under the old rule: G5 sees C4, but isn't seen back.",
+      "  From C4, G5 is hidden.",
+    ]
+    expect printed_by("pair pillar A1 E2 --first-only").lines()[1]
+      == "  One-way under the new rule: E2 sees A1, but isn't seen back."
+    expect printed_by("pair courtyard G5 C4 --first-only").lines()[0]
+      == "G5 looking at C4: needs correcting"
+  })
+}
+
+test "--first-only draws what it prints, with the panel that's drawn without it" with scenarios {
+  with_maps(() => {
+    pair = "pair courtyard {each("a2 c1", "C4 G5", "G1 A4")}"
+    options = each("--first-only --draw one.svg", "--draw one.svg --first-only")
+    text = printed_by("{pair} {options}")
+    expect text == printed_by("{pair} --first-only")
+    _ = printed_by("{pair} --draw both.svg")
+    one = read_figure(read_file("one.svg") else panic("no figure"))
+    both = read_figure(read_file("both.svg") else panic("no figure"))
+    expect one.panels == [both.panels[0]]
+    expect (one.heading + one.panels[0].caption).join("\n")
+      == text.lines().map(line => line.trim()).join("\n")
+  })
+}
+
+test "--first-only changes no refusal" with scenarios {
+  with_maps(() => {
+    expect run_command("pair courtyard A1 C2 --first-only") == refusal("C2 is a wall")
+    for mistake in [
+      "lost A1 B1",
+      "ragged A1 B1",
+      "gap A1 2B",
+      "gap A1 C1",
+      "gap A1 a1",
+      "gap A1 B2 --draw gap",
+      "gap A1 B2 --draw lost/gap.svg",
+    ] {
+      result = run_command("pair {mistake} --first-only")
+      expect result.exit_code != 0 and result == run_command("pair {mistake}")
+    }
+  })
+}
+
+test "only pair takes --first-only" with scenarios {
+  with_maps(() => {
+    expect printed_by("pair --help").contains("--first-only")
+    expect run_command("{each("compare", "check")} courtyard --first-only")
+      == refusal("unknown option --first-only (see --help)")
   })
 }
 
@@ -195,7 +322,11 @@ test "the page doesn't replace a map that isn't being compared" with scenarios {
   })
 }
 
-const drawing_commands: List<Text> = ["pair gap A1 B2", "compare gap"]
+const drawing_commands: List<Text> = [
+  "pair gap A1 B2",
+  "pair gap A1 B2 --first-only",
+  "compare gap",
+]
 
 // `slip` may be nothing, or may spoil the map, which is still somebody's work.
 test "no drawing replaces any map, even one with a mistake in it" (

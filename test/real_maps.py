@@ -51,3 +51,9 @@ save("corridor", ["." * 18277 + "#", "." * 18278])
 report = sight("pair", "corridor", "A1", "ZZZ2", "--draw", "corridor.svg")
 assert "From A1, ZZZ2 is partly hidden.\n    top left: clear\n    top right: blocked by ZZZ1" in report
 ElementTree.parse("corridor.svg")
+
+# Its first view alone is drawn in the same words that are printed, followed by the key's two lines.
+report = sight("pair", "corridor", "A1", "ZZZ2", "--first-only", "--draw", "corridor.svg")
+texts = ElementTree.parse("corridor.svg").iterfind(".//{*}text")
+words = [text.text for text in texts if " " in text.text]
+assert words[:-2] == [line.strip() for line in report.splitlines()] != []

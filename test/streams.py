@@ -13,7 +13,8 @@ def sight(*arguments, **streams):
 
 Path("map").write_text(".#...\n.....\n")
 Path("list").write_text("Page 1 | map | A1 | C2 | sees\n")
-for command in [["pair", "map", "A1", "C2"], ["compare", "map"], ["check", "list"]]:
+pair = ["pair", "map", "A1", "C2"]
+for command in [pair, [*pair, "--first-only"], ["compare", "map"], ["check", "list"]]:
     report = sight(*command, "--draw", "saved")
     drawing = Path("saved").read_text()
 
