@@ -62,6 +62,16 @@ test "the README's example is what the program prints" with scenarios {
   })
 }
 
+test "so is its example of --first-only" with scenarios {
+  (_, some(rest)) = readme.cut_text("C4 G5 --first-only") else panic("no command")
+  example = rest.split_text("\n\n").get(1) else panic("no output")
+  with_maps(() => {
+    expect run_command("pair courtyard C4 G5 --first-only") == CommandResult {
+      stdout: example.lines().map(line => "{line.trim_prefix("    ")}\n").join(""),
+    }
+  })
+}
+
 test "a one-way sighting is named, with the rule that it's under" with scenarios {
   with_maps(() => {
     expect run_command("pair pillar A1 C2").stdout.lines()[..3] == [
