@@ -1,8 +1,12 @@
-// Squares and maps for the other tests.
+// Squares, maps and drawings for the other tests.
 import random
 import ./board { Board, Square }
 
 pub const courtyard: Str = embed "../maps/courtyard.txt"
+
+// An earlier version saved these. Don't make them again, since the authors still have such files.
+pub const earlier_figure: Str = embed "../testdata/earlier.svg"
+pub const earlier_page: Str = embed "../testdata/earlier.html"
 
 pub fn at(name: Str) -> Square { Square.from_name(name) else panic("not a square's name") }
 

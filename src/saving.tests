@@ -1,7 +1,7 @@
 // These test what --draw may replace, in every command, by the real main on a simulated machine.
-import server/scenarios { CommandResult, read_file, run_command, write_file }
+import server/scenarios { CommandResult, read_file, read_file_bytes, run_command, write_file }
 import ./main
-import ./samples { courtyard }
+import ./samples { courtyard, earlier_figure, earlier_page }
 
 fn with_rulebook(scene: fn()) {
   scenarios.run(
@@ -15,6 +15,13 @@ fn with_rulebook(scene: fn()) {
     scene,
   )
 }
+
+const commands: List<Text> = [
+  "pair yard.txt C4 G5",
+  "pair yard.txt C4 G5 --first-only",
+  "compare gap.txt",
+  "check book.txt",
+]
 
 fn not_a_drawing(name: Str) -> CommandResult {
   CommandResult {
@@ -45,5 +52,57 @@ test "the authors' own page, logo and other list aren't replaced" with scenarios
     result = run_command("{command} --draw {name}")
     expect read_file(name) == contents
     expect result == not_a_drawing(name)
+  })
+}
+
+table Handiwork | text: Str {
+  page          | hand_written_page
+  logo          | hand_made_logo
+  list          | "<b>Cover</b> | yard.txt | A1 | B1 | visible\n"
+  map           | "..#\n"
+  prolog        | "<?xml version='1.0'?>"
+  comment       | "<!-- ours -->"
+  attribute     | " id='ours'"
+  blank_line    | "\n"
+  mark          | "\u{feff}"
+}
+
+// The authors' work may start out as a drawing does, and may have one pasted into it.
+test "no command replaces a file that somebody else began" (
+  is_like_page: Bool,
+  place: u16,
+  work: Handiwork,
+  more: List<u8>,
+  has_rest: Bool,
+) with scenarios {
+  drawing = if is_like_page { earlier_page } else { earlier_figure }
+  (head, _) = drawing.cut_text(if is_like_page { "</style>" } else { "<text" })
+  at = each(0, place % head.size)
+  rest = if has_rest { drawing[at..] } else { "" }
+  contents = concat([drawing[..at], work.text, rest, more])
+  with_rulebook(() => {
+    write_file("ours", contents)
+    for command in commands {
+      expect run_command("{command} --draw ours") == not_a_drawing("ours")
+      expect read_file_bytes("ours") == contents
+    }
+  })
+}
+
+test "every command replaces any drawing, old or new, and an empty file" with scenarios {
+  with_rulebook(() => {
+    var replaceable: List<Text> = ["", earlier_figure, earlier_page]
+    for at, command in commands {
+      _ = run_command("{command} --draw drawing{at}")
+      replaceable.push(read_file("drawing{at}") else panic("no drawing"))
+    }
+
+    for at, command in commands {
+      for contents in replaceable {
+        write_file("out", contents)
+        expect run_command("{command} --draw out") == run_command(command)
+        expect read_file("out") == read_file("drawing{at}")
+      }
+    }
   })
 }
