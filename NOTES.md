@@ -15,8 +15,8 @@
 4. Whenever one piece sees another that can't see it back, under either rule, that's called one-way.
 5. `compare` skips no pair of squares: every wrong old ruling is reported, and no right one is
    called wrong.
-6. A drawing never replaces a map, whether or not that map is being read, nor the list that's being
-   checked.
+6. A drawing replaces only an empty file or an earlier drawing, within README.md's limits. So it
+   replaces no map or list, whether or not that's being read.
 7. Every example in a list is judged once, on its own map, and is called right just when its printed
    ruling is true.
 8. The corrected list, checked in the original's place, needs no correcting, and no right example in
@@ -42,9 +42,9 @@
 - A map may have CR LF line ends, a byte-order mark, spaces after a row and blank lines at its end.
 - If any map is bad, nothing is printed or drawn for the others.
 - A drawing shows the two pieces' rectangle and one square around it.
-- A drawing only replaces an empty file, or one that begins with `<` as SVG and HTML do. Any other
-  file of its name is refused, before the work starts.
-- A drawing may go to a pipe or to /dev/stdout, where it comes before the report.
+- A drawing may go to a pipe or to /dev/stdout, where it comes before the report. If standard output
+  or error leads to a file, the drawing is added to that file, whatever it holds. The stream may also
+  be named as /dev/fd/N or /proc/self/fd/N, or by a link straight to one of these names.
 - A list is UTF-8. Tabs count as spaces in it, a comment may be indented, and any line may begin
   with a byte-order mark, as when two lists have been joined.
 - A listed map may be anywhere: its path may be absolute, climb with `..` or go through a link. The

@@ -3,7 +3,7 @@ import server/scenarios { CommandResult, main_host, read_file, run_command, writ
 import ./figure_reader { read_figure }
 import ./main
 import ./model_book { ModelExample }
-import ./samples { AnyMap, courtyard }
+import ./samples { AnyMap, courtyard, earlier_figure }
 
 const readme: Str = embed "../README.md"
 const post: Str = "....\n.#..\n....\n"
@@ -413,7 +413,7 @@ test "the page has the totals and the wrong examples, whatever is printed" with 
 
 test "the page replaces an earlier drawing, even if every example is right" with scenarios {
   with_book("a | post.txt | A1 | B1 | sees", () => {
-    write_file("page.html", each("", "<svg/>"))
+    write_file("page.html", each("", earlier_figure))
     expect run_command("check book.txt --draw page.html").exit_code == 0
     expect read_file("page.html") is some(page)
       and page.contains("Need correcting: 0")
@@ -446,14 +446,14 @@ test "nothing is drawn for a list with a bad line" with scenarios {
 
 test "a page that can't be saved ends in 1, and leaves the earlier one" with scenarios {
   with_book(mixed_book, () => {
-    write_file("page.html", "<svg/>")
+    write_file("page.html", earlier_figure)
     main_host().edit_disk(disk => { disk.free_bytes = 1000 })
     expect run_command("check book.txt --draw page.html") == CommandResult {
       exit_code: 1,
       stderr: "sight: couldn't write \"page.html\": the disk is full\n",
     }
 
-    expect read_file("page.html") == "<svg/>"
+    expect read_file("page.html") == earlier_figure
   })
 }
 

@@ -2,6 +2,7 @@
 // sight pair MAP FIRST SECOND [--first-only] [--draw FILE]
 // sight check LIST [--summary] [--corrected] [--draw FILE]
 import cli
+import file_details
 import io
 import system
 import ./board { Board, Square }
@@ -11,6 +12,7 @@ import ./listing { Entry }
 import ./pairs { Pair }
 import ./report
 import ./sheet
+import ./signatures
 import ./surveys { Survey }
 import ./wordings { Wording }
 
@@ -101,16 +103,29 @@ fn check_output(output: cli.File?, inputs: [Input]) {
     }
   }
 
-  // These are added to and not replaced, even if they lead to a file.
-  if "{file}" is "/dev/stdout" | "/dev/stderr" { return }
-  stat = io.stat(file.path()) else return
-
-  // SVG and HTML both begin with a tag, and no map does.
-  if stat.kind == :file
-      and io.open(file.path()).read_exact(0, 1) is some([first])
-      and first != '<' {
+  if not is_replaceable(file.path()) and not is_standard_stream(file.path()) {
     fail BadInput { message: "the drawing would overwrite {file}, which isn't a drawing" }
   }
+}
+
+// A pipe or a device has no contents to lose.
+fn is_replaceable(path: Path) -> Bool {
+  if io.stat(path)?.kind != :file { return true }
+  var reader = io.reader(path)
+  reader.fill(signatures.head_size) == 0 or signatures.is_drawing(reader.buffered())
+}
+
+// These are added to and not replaced, even if they lead to a file.
+fn is_standard_stream(path: Path) -> Bool {
+  is_stream_name(path.display())
+    or (io.stat_no_follow(path)?.kind == :link
+      and is_stream_name(file_details.link_target(path).utf8_lossy()))
+}
+
+table is_stream_name(name: Str) -> Bool {
+  "/dev/stdout" or "/dev/fd/1" or "/proc/self/fd/1" => true
+  "/dev/stderr" or "/dev/fd/2" or "/proc/self/fd/2" => true
+  else => false
 }
 
 fn rule_on_pair(map: cli.File, first_name: Str, second_name: Str, options: PairOptions) {
@@ -269,7 +284,6 @@ fn check(list: cli.File, options: CheckOptions) -> Bool {
   lines = listing.lines(text)
   found = read_examples(list, lines)
 
-  // The list has to be named here, since it can begin with `<` as a drawing does.
   maps = Set.of(found.map(example => example.map))
   var inputs = maps.map(map => map_input(listed_path(list, map), map))
   inputs.push(Input { path: list.path(), title: "the list {list}" })

@@ -4,7 +4,7 @@ import server/scenarios {
 }
 import ./figure_reader { read_figure }
 import ./model_report
-import ./samples { AnyMap, SmallMap, courtyard }
+import ./samples { AnyMap, SmallMap, courtyard, earlier_figure }
 
 const readme: Str = embed "../README.md"
 
@@ -372,14 +372,14 @@ test "a drawing replaces an earlier one of either kind, or an empty file" with s
 
 test "a full disk is reported, and leaves the earlier drawing" with scenarios {
   with_maps(() => {
-    write_file("drawing", "<svg/>")
+    write_file("drawing", earlier_figure)
     main_host().edit_disk(disk => { disk.free_bytes = 1000 })
     expect run_command("{each(drawing_commands)} --draw drawing") == CommandResult {
       exit_code: 1,
       stderr: "sight: couldn't write \"drawing\": the disk is full\n",
     }
 
-    expect read_file("drawing") == "<svg/>"
+    expect read_file("drawing") == earlier_figure
   })
 }
 
