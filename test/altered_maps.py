@@ -1,5 +1,6 @@
 #!/usr/bin/env python3
 """Tests src/old_rule.py with old functions that alter their map, as the stand-in never does."""
+import random
 import sys
 from collections import namedtuple
 from pathlib import Path
@@ -35,3 +36,30 @@ answers = judge_every_pair(from_the_bottom, courtyard)
 one_ways = sum(answer.first_sees != answer.second_sees for answer in answers)
 assert one_ways == 70, one_ways
 assert answers == judge_every_pair(old_sight.can_see, courtyard)
+
+# Whatever a function does to this map or to one that it kept, each question is about the real one.
+ALTERATIONS = [
+    lambda rows: None,
+    list.reverse,
+    list.sort,
+    list.clear,
+    lambda rows: rows.append("#"),
+    lambda rows: rows.__setitem__(slice(None), [list(row) for row in rows]),
+    lambda rows: rows.__setitem__(slice(1), ["".join(row).replace(".", "#") for row in rows[:1]]),
+]
+rng = random.Random(1)
+for _ in range(200):
+    width, height = rng.randint(1, 6), rng.randint(1, 6)
+    real = ["".join(rng.choices(".#", [4, 1], k=width)) for _ in range(height)]
+    kept = []
+
+    def meddling(rows, viewer, target):
+        if kept:
+            rng.choice(ALTERATIONS)(rng.choice(kept))
+        assert type(rows) is list and rows == real, (rows, real)
+        answer = old_sight.can_see(rows, viewer, target)
+        rng.choice(ALTERATIONS)(rows)
+        kept.append(rows)
+        return answer
+
+    assert judge_every_pair(meddling, real) == judge_every_pair(old_sight.can_see, real)
