@@ -24,6 +24,7 @@
 9. `check` and `pair` never disagree on a ruling, its lines or a one-way sighting.
 10. The first piece's view, printed or drawn, is the same with `pair --first-only` as without it.
 11. A figure says what the text says.
+12. No old ruling depends on what the old function did to a map earlier.
 
 ## Other rules
 - Only walls block sight. Pieces don't, and no piece stands on a wall.

@@ -4,9 +4,13 @@ from stet import OldPair, Square
 
 
 def judge(rows: list[str], first: Square, seconds: list[Square]) -> list[OldPair]:
+    # The old function may alter its map, so each question gets a copy.
+    def sees(viewer, target):
+        return can_see(list(rows), viewer, target)
+
     here = (first.x, first.y)
     others = [(second.x, second.y) for second in seconds]
-    return [OldPair(can_see(rows, here, there), can_see(rows, there, here)) for there in others]
+    return [OldPair(sees(here, there), sees(there, here)) for there in others]
 
 
 def steps(viewer: Square, target: Square) -> list[Square]:

@@ -41,7 +41,7 @@ assert answers == judge_every_pair(old_sight.can_see, courtyard)
 ALTERATIONS = [
     lambda rows: None,
     list.reverse,
-    list.sort,
+    lambda rows: rows.sort(key=str),
     list.clear,
     lambda rows: rows.append("#"),
     lambda rows: rows.__setitem__(slice(None), [list(row) for row in rows]),
