@@ -111,6 +111,23 @@ test "every bad line is reported by its number, with its reason" with scenarios 
   })
 }
 
+const carriage_return: Str =
+  "the comment has a carriage return with text after it, which may hide an example"
+
+test "a comment can't swallow the example after a carriage return" with scenarios {
+  with_book("a | yard.txt | A1 | B1 | visible\n// note\rb | yard.txt | C4 | G5 | visible\n", () => {
+    expect run_command("check book.txt --summary")
+      == refusal(["book.txt: line 2: {carriage_return}"])
+  })
+}
+
+test "a comment may have blank space after a carriage return" with scenarios {
+  with_book("// note\r\r\nb | yard.txt | C4 | G5 | visible\r\n// last \r ", () => {
+    expect run_command("check book.txt --summary")
+      == CommandResult { exit_code: 3, stdout: totals("book.txt", 1, 1, 0) }
+  })
+}
+
 test "a list with no examples is refused" with scenarios {
   with_book(each("", "\u{feff}", "// Nothing yet\n\n"), () => {
     expect run_command("check book.txt") == refusal(["book.txt: the list has no examples"])
