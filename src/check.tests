@@ -577,3 +577,48 @@ test "any list is reported, drawn and corrected as the model says" (
     expect run_command("check book.txt --corrected") == CommandResult { stdout: corrected }
   })
 }
+
+// What an editor shows on one line, if it breaks lines at a carriage return too.
+table Row  | text: Str {
+  empty    | ""
+  blank    | " \t"
+  comment  | "// note"
+  indented | "  // a | post.txt | A1 | B1 | hidden"
+  example  | " | post.txt | A1 | B1 | hidden"
+}
+
+type Rows = List<Row> where it.size <= 4
+type EditorLines = List<Rows> where it.size <= 4
+
+// Each of `lines` is the rows between two line feeds.
+test "every example that an editor shows is judged, or its line is refused" (
+  lines: EditorLines,
+  has_mark: Bool,
+) with scenarios {
+  var book = "{if has_mark { "\u{feff}" } else { "" }}", count = 0, messages = List<Text>()
+  for at, rows in lines {
+    book.add(
+      rows.map(row => if row == :example { "{at}{row.text}" } else { "{row.text}" }).join("\r")
+    )
+    book.add("\n")
+    number = "book.txt: line {at + 1}"
+    match rows.filter(row => row is not :empty | :blank)[..] {
+      [] | [:comment] | [:indented] => {}
+      [:example] => count += 1
+      [:comment, ..] | [:indented, ..] => messages.push("{number}: {carriage_return}")
+      else => messages.push(number)
+    }
+  }
+
+  with_book("{book}last | post.txt | A1 | B1 | hidden", () => {
+    result = run_command("check book.txt --summary")
+    if messages.is_empty() {
+      expect result
+        == CommandResult { exit_code: 3, stdout: totals("book.txt", count + 1, count + 1, 0) }
+    } else {
+      expect result.exit_code == 2 and result.stdout == ""
+      expect result.stderr.lines().size == messages.size
+      for at, line in result.stderr.lines() { expect line.starts_with("sight: {messages[at]}") }
+    }
+  })
+}
