@@ -25,6 +25,7 @@
 10. The first piece's view, printed or drawn, is the same with `pair --first-only` as without it.
 11. A figure says what the text says.
 12. No old ruling depends on what the old function did to a map earlier.
+13. No comment hides an example behind a carriage return.
 
 ## Other rules
 - Only walls block sight. Pieces don't, and no piece stands on a wall.
@@ -48,6 +49,8 @@
   be named as /dev/fd/N or /proc/self/fd/N, or by a link straight to one of these names.
 - A list is UTF-8. Tabs count as spaces in it, a comment may be indented, and any line may begin
   with a byte-order mark, as when two lists have been joined.
+- A comment starts at its `//`, so a carriage return in the blank space before that doesn't make it
+  a bad line.
 - A listed map may be anywhere: its path may be absolute, climb with `..` or go through a link. The
   list's folder is the one in LIST as it was typed, even if LIST is a link.
 - Names that differ in case are different. A name is taken by the first line of five fields that

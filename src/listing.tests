@@ -9,6 +9,15 @@ test is_ignored {
   "a // b"                    => false
 }
 
+test looks_like_several {
+  "// a\rb"         => true
+  "// a\r \r// b\r" => true
+  "//\ré"           => true
+  "// a\r\r \t"     => false
+  "\u{feff}\r// a"  => false
+  " \r \r"          => false
+}
+
 test "a line has five fields, without the spaces around them" {
   expect Entry.parse("\u{feff} Page 4 |the hall\t| c4|G5 |  Partly Hidden \r")
     == Entry { name: "Page 4", map: "the hall", first: "c4", second: "G5", ruling: "Partly Hidden" }

@@ -260,7 +260,17 @@ fn read_examples(list: cli.File, lines: [Str]) -> List<Example> {
         == range_list(0, at).filter(index => not listing.is_ignored(lines[index]))
     }
 
-    if listing.is_ignored(line) { continue }
+    if listing.is_ignored(line) {
+      if listing.looks_like_several(line) {
+        messages.push(
+          "{list}: line {at + 1}: the comment has a carriage return with text after it, "
+            + "which may hide an example"
+        )
+      }
+
+      continue
+    }
+
     found.push(read_example(list, line, at, edit names, edit boards)) catch bad {
       messages.push("{list}: line {at + 1}: {bad.message}")
     }
