@@ -4,6 +4,7 @@ import os
 import random
 import re
 import subprocess
+import time
 from pathlib import Path
 from xml.etree import ElementTree
 
@@ -57,3 +58,16 @@ report = sight("pair", "corridor", "A1", "ZZZ2", "--first-only", "--draw", "corr
 texts = ElementTree.parse("corridor.svg").iterfind(".//{*}text")
 words = [text.text for text in texts if " " in text.text]
 assert words[:-2] == [line.strip() for line in report.splitlines()] != []
+
+# A map that's saved under the drawing's name during the work is kept. The work takes some seconds.
+save("field", scattered(30, 30))
+before = os.listdir()
+run = subprocess.Popen([os.environ["PROGRAM"], "compare", "field", "--draw", "late.txt"],
+                       stdout=subprocess.PIPE, stderr=subprocess.PIPE, text=True)
+time.sleep(0.5)
+save("late.txt", ["..#"])
+printed, error = run.communicate()
+assert run.returncode == 2, run.returncode
+assert (printed, error) == ("", "sight: the drawing would overwrite late.txt, which isn't a drawing\n")
+assert Path("late.txt").read_text() == "..#\n"
+assert sorted(os.listdir()) == sorted([*before, "late.txt"])
