@@ -1,5 +1,8 @@
 // These test what --draw may replace, in every command, by the real main on a simulated machine.
-import server/scenarios { CommandResult, read_file, read_file_bytes, run_command, write_file }
+import sim
+import server/scenarios {
+  CommandResult, main_host, read_file, read_file_bytes, run_command, write_file,
+}
 import ./main
 import ./samples { courtyard, earlier_figure, earlier_page }
 
@@ -104,5 +107,43 @@ test "every command replaces any drawing, old or new, and an empty file" with sc
         expect read_file("out") == read_file("drawing{at}")
       }
     }
+  })
+}
+
+fn file_names() -> List<Text> { main_host().edit_disk(disk => disk.files.keys()).sorted() }
+
+type Outcome = refused | lost | saved_after
+
+// The authors save their work just before each of the command's file operations in turn. The
+// courtyard's page is long enough to be written in several pieces.
+test "work that's saved during a run is only lost in the moment that the README gives"
+    with scenarios {
+  command = each(commands + ["compare yard.txt --summary"])
+  earlier: Str? = each(none, "", earlier_figure)
+  with_rulebook(() => {
+    usual = run_command(command)
+    var outcomes = List<Outcome>()
+    for operation in 1..100 {
+      name = "out{operation}"
+      expected_names = (file_names() + [name]).sorted()
+      if earlier is some(contents) { write_file(name, contents) }
+      (result, saved) = sim.pause_at_file_operation(
+        operation,
+        1m,
+        () => run_command("{command} --draw {name}"),
+        _ => write_file(name, hand_written_page),
+      )
+
+      expect file_names() == expected_names
+      if saved is none { break }
+      is_kept = read_file(name) == hand_written_page
+      expect result == usual or (result == not_a_drawing(name) and is_kept)
+      outcomes.push(if result != usual { :refused } else if is_kept { :saved_after } else { :lost })
+    }
+
+    // That moment is the last write, the sync and the rename.
+    expect outcomes.count(outcome => outcome == :lost) <= 3
+    outcomes.dedup()
+    expect outcomes == [:refused, :lost, :saved_after]
   })
 }
