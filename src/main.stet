@@ -108,11 +108,26 @@ fn check_output(output: cli.File?, inputs: [Input]) {
   }
 }
 
+// Somebody may have saved a file of this name since the work began.
+fn save_drawing(file: cli.File, inputs: [Input], draw: fn(fn([u8]) fails io.Error) fails io.Error) {
+  check_output(file, inputs)
+  io.save_or_print(file.path(), add => {
+    draw(add)
+
+    // A long page takes seconds to draw. Failing here still discards it.
+    check_output(file, inputs)
+  })
+}
+
 // A pipe or a device has no contents to lose.
 fn is_replaceable(path: Path) -> Bool {
   if io.stat(path)?.kind != :file { return true }
-  var reader = io.reader(path)
-  reader.fill(signatures.head_size) == 0 or signatures.is_drawing(reader.buffered())
+
+  // The file may be changing. A Reader would fail if it had shrunk.
+  file = io.open(path) catch io.Error { reason: :missing, .. } { return true }
+  var head = List.filled(signatures.head_size, u8(0))
+  size = file.read_at(0, edit head)
+  size == 0 or signatures.is_drawing(head[..size])
 }
 
 // These are added to and not replaced, even if they lead to a file.
@@ -130,7 +145,8 @@ table is_stream_name(name: Str) -> Bool {
 
 fn rule_on_pair(map: cli.File, first_name: Str, second_name: Str, options: PairOptions) {
   board = read_map(map.path(), "{map}")
-  check_output(options.draw, [map_input(map.path(), "{map}")])
+  inputs = [map_input(map.path(), "{map}")]
+  check_output(options.draw, inputs)
   (first, second) = find_squares(board, first_name, second_name)
 
   pair = Pair.judge(board, first, second)
@@ -141,7 +157,7 @@ fn rule_on_pair(map: cli.File, first_name: Str, second_name: Str, options: PairO
       drawing.figure(board, pair)
     }
 
-    io.save_or_print(file.path(), add => add(figure.xml()))
+    save_drawing(file, inputs, add => add(figure.xml()))
   }
 
   text = if options.first_only {
@@ -156,13 +172,12 @@ fn rule_on_pair(map: cli.File, first_name: Str, second_name: Str, options: PairO
 fn compare(maps: [cli.File], options: CompareOptions) {
   // A mistake in the last map is found before any time is spent on the first.
   boards = maps.map(map => read_map(map.path(), "{map}"))
-  check_output(options.draw, maps.map(map => map_input(map.path(), "{map}")))
+  inputs = maps.map(map => map_input(map.path(), "{map}"))
+  check_output(options.draw, inputs)
   surveys = List.filled_by(maps.size, at => Survey("{maps[at]}", boards[at]))
 
   // The drawing comes first, so that it's saved even if the report's reader stops early.
-  if options.draw is some(file) {
-    io.save_or_print(file.path(), add => sheet.write(surveys, add))
-  }
+  if options.draw is some(file) { save_drawing(file, inputs, add => sheet.write(surveys, add)) }
 
   io.with_stdout(add => report.write(surveys, options.summary, add))
 }
@@ -306,7 +321,7 @@ fn check(list: cli.File, options: CheckOptions) -> Bool {
     if "{file}" is "/dev/stdout" | "/dev/fd/1" {
       sheet.write_examples("{list}", judgments, part => io.write_stdout(part))
     } else {
-      io.save_or_print(file.path(), add => sheet.write_examples("{list}", judgments, add))
+      save_drawing(file, inputs, add => sheet.write_examples("{list}", judgments, add))
     }
   }
 

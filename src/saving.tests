@@ -141,8 +141,9 @@ test "work that's saved during a run is only lost in the moment that the README 
       outcomes.push(if result != usual { :refused } else if is_kept { :saved_after } else { :lost })
     }
 
-    // That moment is the last write, the sync and the rename.
-    expect outcomes.count(outcome => outcome == :lost) <= 3
+    // That moment is the last write, the sync and the rename. If the last look found a file,
+    // closing that comes first.
+    expect outcomes.count(outcome => outcome == :lost) <= if earlier is none { 3 } else { 4 }
     outcomes.dedup()
     expect outcomes == [:refused, :lost, :saved_after]
   })
