@@ -4,6 +4,7 @@ import server/scenarios {
   CommandResult, main_host, read_file, read_file_bytes, run_command, write_file,
 }
 import ./main
+import ./old_rule { OldRule }
 import ./samples { courtyard, earlier_figure, earlier_page }
 
 fn with_rulebook(scene: fn()) {
@@ -146,5 +147,16 @@ test "work that's saved during a run is only lost in the moment that the README 
     expect outcomes.count(outcome => outcome == :lost) <= if earlier is none { 3 } else { 4 }
     outcomes.dedup()
     expect outcomes == [:refused, :lost, :saved_after]
+  })
+}
+
+test "a mistyped folder is reported before the work starts" with scenarios {
+  with_rulebook(() => {
+    expect run_command("compare yard.txt --summary --draw nodir/x.html") == CommandResult {
+      exit_code: 1,
+      stderr: "sight: couldn't write \"nodir/x.html\": no such file or folder\n",
+    }
+
+    expect OldRule.judge.calls.size == 0
   })
 }
