@@ -160,3 +160,55 @@ test "a mistyped folder is reported before the work starts" with scenarios {
     expect OldRule.judge.calls.size == 0
   })
 }
+
+const invalid: Str = "the path or the operation is invalid"
+
+// Names that no drawing can be saved under, and why.
+table Unusable      | path: Str         | reason: Str {
+  in_missing_folder | "nodir/x.html"    | "no such file or folder"
+  far_down          | "maps/a/b/x.html" | "no such file or folder"
+  back_out          | "nodir/../x.html" | "no such file or folder"
+  in_file           | "gap.txt/x.html"  | "it isn't a folder"
+  folder            | "maps"            | "it's a folder"
+  folder_with_slash | "maps/"           | invalid
+  missing_folder    | "nodir/"          | invalid
+  this_folder       | "."               | invalid
+}
+
+test "no command starts work that it has nowhere to draw, or creates anything" with scenarios {
+  with_rulebook(() => {
+    write_file("maps/hall.txt", "..\n")
+    names = file_names()
+    for command in commands {
+      for name in Unusable.all {
+        expect run_command("{command} --draw {name.path}") == CommandResult {
+          exit_code: 1,
+          stderr: "sight: couldn't write \"{name.path}\": {name.reason}\n",
+        }
+      }
+    }
+
+    expect OldRule.judge.calls.size == 0
+    expect file_names() == names and not main_host().edit_disk(disk => disk.is_folder("nodir"))
+  })
+}
+
+test "bad input is refused as usual, even if there's nowhere to draw" with scenarios {
+  with_rulebook(() => {
+    write_file("maps/hall.txt", "..\n")
+    for mistake in [
+      "pair lost.txt C4 G5",
+      "pair yard.txt C4 C2",
+      "pair yard.txt C4 C4 --first-only",
+      "compare yard.txt book.txt",
+      "check gap.txt",
+      "check book.txt --summary --corrected",
+    ] {
+      refusal = run_command(mistake)
+      expect refusal.exit_code == 2
+      for name in Unusable.all {
+        expect run_command("{mistake} --draw {name.path}") == refusal
+      }
+    }
+  })
+}
