@@ -47,6 +47,7 @@
 - A drawing may go to a pipe or to /dev/stdout, where it comes before the report. If standard output
   or error leads to a file, the drawing is added to that file, whatever it holds. The stream may also
   be named as /dev/fd/N or /proc/self/fd/N, or by a link straight to one of these names.
+- A new drawing's folder that can't be written to is reported before the work, as a missing one is.
 - A list is UTF-8. Tabs count as spaces in it, a comment may be indented, and any line may begin
   with a byte-order mark, as when two lists have been joined.
 - A comment starts at its `//`, so a carriage return in the blank space before that doesn't make it

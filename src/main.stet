@@ -108,6 +108,20 @@ fn check_output(output: cli.File?, inputs: [Input]) {
   }
 }
 
+type Abandoned {}
+
+// Fails as the save would if the name is a folder, or is in one that's missing. Call it once the
+// input is known to be good, since bad input is reported first.
+fn check_folder(output: cli.File?) {
+  file = output else return
+
+  // Anything else that's there has a folder. Opening a named pipe would end its reader's input.
+  if io.stat(file.path()) is some(stat) and stat.kind != :folder { return }
+
+  // A save that's abandoned leaves nothing behind.
+  io.save_or_print(file.path(), _ => fail Abandoned {}) catch Abandoned(_) {}
+}
+
 // Somebody may have saved a file of this name since the work began.
 fn save_drawing(file: cli.File, inputs: [Input], draw: fn(fn([u8]) fails io.Error) fails io.Error) {
   check_output(file, inputs)
@@ -148,6 +162,7 @@ fn rule_on_pair(map: cli.File, first_name: Str, second_name: Str, options: PairO
   inputs = [map_input(map.path(), "{map}")]
   check_output(options.draw, inputs)
   (first, second) = find_squares(board, first_name, second_name)
+  check_folder(options.draw)
 
   pair = Pair.judge(board, first, second)
   if options.draw is some(file) {
@@ -174,6 +189,7 @@ fn compare(maps: [cli.File], options: CompareOptions) {
   boards = maps.map(map => read_map(map.path(), "{map}"))
   inputs = maps.map(map => map_input(map.path(), "{map}"))
   check_output(options.draw, inputs)
+  check_folder(options.draw)
   surveys = List.filled_by(maps.size, at => Survey("{maps[at]}", boards[at]))
 
   // The drawing comes first, so that it's saved even if the report's reader stops early.
@@ -313,6 +329,7 @@ fn check(list: cli.File, options: CheckOptions) -> Bool {
   var inputs = maps.map(map => map_input(listed_path(list, map), map))
   inputs.push(Input { path: list.path(), title: "the list {list}" })
   check_output(options.draw, inputs)
+  check_folder(options.draw)
 
   judgments = examples.judge_all(found)
 

@@ -18,6 +18,7 @@ Path("list").write_text("Page 1 | map | A1 | C2 | sees\n")
 Path("stdout").symlink_to("/dev/stdout")
 Path("stderr").symlink_to("/dev/stderr")
 Path("linked").symlink_to("log")
+os.mkfifo("fifo")
 pair = ["pair", "map", "A1", "C2"]
 for command in [pair, [*pair, "--first-only"], ["compare", "map"], ["check", "list"]]:
     report = sight(*command, "--draw", "saved")
@@ -47,3 +48,8 @@ for command in [pair, [*pair, "--first-only"], ["compare", "map"], ["check", "li
     os.close(writer)
     with open(reader) as pipe:
         assert pipe.read() == drawing
+
+    # A named pipe is opened just once, since its reader stops when it's closed.
+    with subprocess.Popen(["timeout", "60", "cat", "fifo"], stdout=subprocess.PIPE, text=True) as cat:
+        assert sight(*command, "--draw", "fifo") == report
+        assert cat.stdout.read() == drawing
