@@ -146,9 +146,12 @@ fn is_replaceable(path: Path) -> Bool {
 
 // These are added to and not replaced, even if they lead to a file.
 fn is_standard_stream(path: Path) -> Bool {
-  is_stream_name(path.display())
-    or (io.stat_no_follow(path)?.kind == :link
-      and is_stream_name(file_details.link_target(path).utf8_lossy()))
+  if is_stream_name(path.display()) { return true }
+  if io.stat_no_follow(path)?.kind != :link { return false }
+
+  // Another descriptor's link, such as /dev/fd/3, can't be read.
+  target = file_details.link_target(path) catch io.Error { reason: :denied, .. } { return false }
+  is_stream_name(target.utf8_lossy())
 }
 
 table is_stream_name(name: Str) -> Bool {

@@ -34,11 +34,12 @@ for command in [pair, [*pair, "--first-only"], ["compare", "map"], ["check", "li
                 assert Path("log").read_text() == earlier + added
 
     # By any other name it's a file like the rest, though the stream leads to it.
-    for name in ["log", "linked"]:
-        Path("log").write_text("<p>earlier</p>\n")
-        with open("log", "a") as log:
-            sight(*command, "--draw", name, code=2, stdout=log, stderr=subprocess.DEVNULL)
-        assert Path("log").read_text() == "<p>earlier</p>\n"
+    Path("log").write_text("<p>earlier</p>\n")
+    with open("log", "a") as log:
+        for name in ["log", "linked", f"/dev/fd/{log.fileno()}"]:
+            sight(*command, "--draw", name, code=2, stdout=log, stderr=subprocess.DEVNULL,
+                  pass_fds=[log.fileno()])
+    assert Path("log").read_text() == "<p>earlier</p>\n"
 
     assert sight(*command, "--draw", "/dev/stdout") == drawing + report
 
