@@ -1,11 +1,5 @@
 # Notes
 
-## Open questions about the spec
-- Should `pair --first-only` name a one-way sighting? Its ticket asks for just a title and one view,
-  but SPEC.md and rule 4 say that any one-way sighting is identified, and none of the ticket's cases
-  has one. So the "One-way under…" lines stay, in the text and the figure, though they tell of the
-  view back. Leaving them out would need an exception to rule 4.
-
 ## Rules that must always hold
 1. Rotating or mirroring a map never changes a new ruling.
 2. No sight line passes between two walls that touch at a corner, or through a wall. Nothing else

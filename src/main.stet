@@ -36,7 +36,7 @@ data CompareOptions {
 
 data PairOptions {
   first_only: Bool,  // print and draw only the first piece's view of the second
-  draw: cli.File?,   // save a drawing of both views, as SVG
+  draw: cli.File?,   // save a drawing of each view that's printed, as SVG
 }
 
 data CheckOptions {

@@ -207,6 +207,12 @@ test "--first-only changes no refusal" with scenarios {
   })
 }
 
+test "pair's help for --draw is true with --first-only too" with scenarios {
+  with_maps(() => {
+    expect printed_by("pair --help").contains("save a drawing of each view that's printed, as SVG")
+  })
+}
+
 test "only pair takes --first-only" with scenarios {
   with_maps(() => {
     expect printed_by("pair --help").contains("--first-only")
