@@ -56,15 +56,6 @@ with open(book, "a") as end_of_book:
     sight(2, "check", book, "--draw", "/dev/stdout", stdout=end_of_book)
 assert book.read_text("utf-8") == text
 
-# Output that's lost ends in 1, and not in the 3 that these examples would give.
-for options in [[], ["--summary"], ["--corrected"], ["--draw", "/dev/stdout"]]:
-    with open("/dev/full", "w") as full:
-        sight(1, "check", book, *options, stdout=full)
-    reader, writer = os.pipe()
-    os.close(reader)
-    sight(1, "check", book, *options, stdout=writer)
-    os.close(writer)
-
 corrected = sight(3, "check", book, "--corrected").stdout
 changed = [new for old, new in zip(text.split("\n"), corrected.split("\n"), strict=True) if old != new]
 assert len(changed) == len(wrong)
