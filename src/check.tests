@@ -1,36 +1,11 @@
-// These run `sight check` by the real main, and the real Python function, on a simulated machine.
+// These run `sight check` on a simulated machine.
 import server/scenarios { CommandResult, main_host, read_file, run_command, write_file }
 import ./figure_reader { read_figure }
-import ./main
 import ./model_book { ModelExample }
-import ./samples { AnyMap, courtyard, earlier_figure }
+import ./samples { AnyMap, earlier_figure }
+import ./scenes { nook, post, refusal, with_rulebook }
 
 const readme: Str = embed "../README.md"
-const post: Str = "....\n.#..\n....\n"
-const nook: Str = "..#.\n.#..\n....\n"
-
-fn with_book(book: Str, scene: fn()) {
-  scenarios.run(
-    main.main,
-    autostart: false,
-    files: [
-      ("book.txt", book),
-      ("yard.txt", courtyard),
-      ("post.txt", post),
-      ("nook.txt", nook),
-      ("ragged.txt", "...\n..\n"),
-      ("rules/post.txt", nook),
-      ("rules/maps/the nook.txt", nook),
-      ("rules/maps/post.txt", post),
-      ("/atlas/post.txt", post),
-    ],
-    scene,
-  )
-}
-
-fn refusal(messages: [Text]) -> CommandResult {
-  CommandResult { exit_code: 2, stderr: messages.map(message => "sight: {message}\n").join("") }
-}
 
 fn totals(list: Str, count: Int, wrong: Int, one_ways: Int) -> Text {
   "# {list}\nExamples: {count}\nNeed correcting: {wrong}\nOne-way under the new rule: {one_ways}\n"
@@ -44,7 +19,7 @@ test "the totals count every example, whichever way its sighting goes" with scen
     d | nook.txt | B1 | C2 | both see
     e | post.txt | B1 | C2 | both see
     """
-  with_book(book, () => {
+  with_rulebook(book, () => {
     expect run_command("check book.txt --summary")
       == CommandResult { exit_code: 3, stdout: totals("book.txt", 5, 2, 2) }
   })
@@ -52,7 +27,10 @@ test "the totals count every example, whichever way its sighting goes" with scen
 
 // B1 sees C2 past the post, and not in the nook.
 test "a map's path starts from the list's folder, and may lead anywhere" with scenarios {
-  with_book("", () => {
+  with_rulebook(() => {
+    write_file("rules/post.txt", nook)
+    write_file("rules/maps/post.txt", post)
+    write_file("/atlas/post.txt", post)
     write_file(
       "rules/book.txt",
       """
@@ -90,8 +68,8 @@ test "every bad line is reported by its number, with its reason" with scenarios 
     Twelve | post.txt | A1 | a1 | sees
     """
   five_fields = "expected five fields: name | map | first square | second square | ruling"
-  with_book(book.replace("\n", each("\n", "\r\n")), () => {
-    expect run_command("check book.txt {each("", "--summary", "--corrected")}") == refusal([
+  with_rulebook(book.replace("\n", each("\n", "\r\n")), () => {
+    messages: List<Text> = [
       "book.txt: line 3: B2 is a wall",
       "book.txt: line 5: unknown ruling 'seen', expected one of: visible, partly hidden, hidden, "
         + "sees, both see, only first sees, only second sees, neither sees",
@@ -107,7 +85,9 @@ test "every bad line is reported by its number, with its reason" with scenarios 
       "book.txt: line 16: '1A' isn't the name of a square, such as C4",
       "book.txt: line 17: E1 is off the map, which ends at D3",
       "book.txt: line 18: both pieces are on A1",
-    ])
+    ]
+    expect run_command("check book.txt {each("", "--summary", "--corrected")}")
+      == refusal(messages.join("\n"))
   })
 }
 
@@ -115,31 +95,34 @@ const carriage_return: Str =
   "the comment has a carriage return with text after it, which may hide an example"
 
 test "a comment can't swallow the example after a carriage return" with scenarios {
-  with_book("a | yard.txt | A1 | B1 | visible\n// note\rb | yard.txt | C4 | G5 | visible\n", () => {
-    expect run_command("check book.txt --summary")
-      == refusal(["book.txt: line 2: {carriage_return}"])
-  })
+  with_rulebook(
+    "a | yard.txt | A1 | B1 | visible\n// note\rb | yard.txt | C4 | G5 | visible\n",
+    () => {
+      expect run_command("check book.txt --summary")
+        == refusal("book.txt: line 2: {carriage_return}")
+    },
+  )
 }
 
 test "a comment may have blank space after a carriage return" with scenarios {
-  with_book("// note\r\r\nb | yard.txt | C4 | G5 | visible\r\n// last \r ", () => {
+  with_rulebook("// note\r\r\nb | yard.txt | C4 | G5 | visible\r\n// last \r ", () => {
     expect run_command("check book.txt --summary")
       == CommandResult { exit_code: 3, stdout: totals("book.txt", 1, 1, 0) }
   })
 }
 
 test "a list with no examples is refused" with scenarios {
-  with_book(each("", "\u{feff}", "// Nothing yet\n\n"), () => {
-    expect run_command("check book.txt") == refusal(["book.txt: the list has no examples"])
+  with_rulebook(each("", "\u{feff}", "// Nothing yet\n\n"), () => {
+    expect run_command("check book.txt") == refusal("book.txt: the list has no examples")
   })
 }
 
 test "an unreadable list is refused" with scenarios {
-  with_book("", () => {
+  with_rulebook(() => {
     write_file("latin.txt", concat(["Caf", [0xe9], " | post.txt | A1 | B1 | sees"]))
-    expect run_command("check lost.txt") == refusal(["lost.txt: no such file or folder"])
-    expect run_command("check rules") == refusal(["rules: it's a folder"])
-    expect run_command("check latin.txt") == refusal(["latin.txt: it isn't UTF-8 text"])
+    expect run_command("check lost.txt") == refusal("lost.txt: no such file or folder")
+    expect run_command("check maps") == refusal("maps: it's a folder")
+    expect run_command("check latin.txt") == refusal("latin.txt: it isn't UTF-8 text")
   })
 }
 
@@ -153,7 +136,7 @@ test "the report has the wrong examples and then the right ones, each in list or
     Page 7 | yard.txt | A1 | B1 | hidden
 
     """
-  with_book(book, () => {
+  with_rulebook(book, () => {
     expect run_command("check book.txt") == CommandResult {
       exit_code: 3,
       stdout: """
@@ -254,7 +237,7 @@ test "a ruling on both views is corrected to another on both" with scenarios {
     Peeking | post.txt | D3 | A1 | only first sees
 
     """
-  with_book(book, () => {
+  with_rulebook(book, () => {
     expect run_command("check book.txt") == CommandResult {
       exit_code: 3,
       stdout: """
@@ -321,7 +304,9 @@ test "a ruling on both views is corrected to another on both" with scenarios {
 
 test "spacing, case, comments, CR LF and a byte-order mark don't show in the report"
     with scenarios {
-  with_book("", () => {
+  with_rulebook(() => {
+    write_file("rules/maps/the nook.txt", nook)
+    write_file("rules/maps/post.txt", post)
     write_file(
       "rules/book.txt",
       "\u{feff}// Chapter 2\r\n\r\n#1|maps/the nook.txt|b1|c2|Neither Sees\r\n"
@@ -373,8 +358,7 @@ test "the README's list gives the line that it shows" with scenarios {
   (_, some(rest)) = readme.cut_text("## Checking the rulebook's examples") else panic("no section")
   [list, _command, title] = rest.split_text("\n\n").filter(block => block.starts_with("    "))
     else panic("not three samples")
-  with_book(list, () => {
-    write_file("maps/courtyard.txt", courtyard)
+  with_rulebook(list, () => {
     result = run_command("check book.txt")
     expect result.stdout.starts_with(totals("book.txt", 2, 1, 1))
     expect result.stdout.lines().has(title.trim())
@@ -382,7 +366,7 @@ test "the README's list gives the line that it shows" with scenarios {
 }
 
 test "an example's name can't hide a line of the report on a terminal" with scenarios {
-  with_book("a\r\u{1b}[2Kb | post.txt | A1 | B1 | sees", () => {
+  with_rulebook("a\r\u{1b}[2Kb | post.txt | A1 | B1 | sees", () => {
     expect run_command("check book.txt").stdout.lines()[7]
       == "a\u{fffd}\u{fffd}[2Kb (post.txt, A1 and B1): printed \"sees\", which is right"
   })
@@ -396,7 +380,7 @@ test "the corrected list changes only the wrong rulings, and needs no correcting
   corrected = "{mark}// visible | hidden\r\nvisible | post.txt | d2 | b1 |  partly hidden  \r\n\r\n"
     + "Two|post.txt|B1|D2|Visible\r\nThree | nook.txt | B1 | C2 | hidden\r\n"
     + "Four | post.txt | A1 | D3 | only second sees"
-  with_book(book, () => {
+  with_rulebook(book, () => {
     expect run_command("check book.txt --corrected")
       == CommandResult { exit_code: 3, stdout: corrected }
     write_file("book.txt", corrected)
@@ -405,9 +389,9 @@ test "the corrected list changes only the wrong rulings, and needs no correcting
 }
 
 test "--summary and --corrected don't go together" with scenarios {
-  with_book("a | post.txt | A1 | B1 | sees", () => {
+  with_rulebook("a | post.txt | A1 | B1 | sees", () => {
     expect run_command("check book.txt --summary --corrected")
-      == refusal(["--summary can't be used with --corrected"])
+      == refusal("--summary can't be used with --corrected")
   })
 }
 
@@ -418,7 +402,7 @@ const mixed_book: Str = """
   """
 
 test "the page has the totals and the wrong examples, whatever is printed" with scenarios {
-  with_book(mixed_book, () => {
+  with_rulebook(mixed_book, () => {
     command = "check book.txt {each("", "--summary", "--corrected")}"
     expect run_command("{command} --draw page.html") == run_command(command)
     page = read_file("page.html") else panic("no page")
@@ -429,7 +413,7 @@ test "the page has the totals and the wrong examples, whatever is printed" with 
 }
 
 test "the page replaces an earlier drawing, even if every example is right" with scenarios {
-  with_book("a | post.txt | A1 | B1 | sees", () => {
+  with_rulebook("a | post.txt | A1 | B1 | sees", () => {
     write_file("page.html", each("", earlier_figure))
     expect run_command("check book.txt --draw page.html").exit_code == 0
     expect read_file("page.html") is some(page)
@@ -441,28 +425,28 @@ test "the page replaces an earlier drawing, even if every example is right" with
 test "the page replaces neither the list nor any map" with scenarios {
   (name, title) = each(
     ("book.txt", "the list book.txt"),
-    ("rules/../book.txt", "the list book.txt"),
+    ("maps/../book.txt", "the list book.txt"),
     ("nook.txt", "the map nook.txt"),
     ("yard.txt", "yard.txt, which isn't a drawing"),
   )
-  with_book(mixed_book, () => {
+  with_rulebook(mixed_book, () => {
     before = read_file(name)
     expect run_command("check book.txt --draw {name}")
-      == refusal(["the drawing would overwrite {title}"])
+      == refusal("the drawing would overwrite {title}")
     expect read_file(name) == before
   })
 }
 
 test "nothing is drawn for a list with a bad line" with scenarios {
-  with_book("{mixed_book}\nLast | post.txt | A1 | B2 | sees", () => {
+  with_rulebook("{mixed_book}\nLast | post.txt | A1 | B2 | sees", () => {
     expect run_command("check book.txt --draw page.html")
-      == refusal(["book.txt: line 4: B2 is a wall"])
+      == refusal("book.txt: line 4: B2 is a wall")
     expect read_file("page.html") is none
   })
 }
 
 test "a page that can't be saved ends in 1, and leaves the earlier one" with scenarios {
-  with_book(mixed_book, () => {
+  with_rulebook(mixed_book, () => {
     write_file("page.html", earlier_figure)
     main_host().edit_disk(disk => { disk.free_bytes = 1000 })
     expect run_command("check book.txt --draw page.html") == CommandResult {
@@ -566,7 +550,7 @@ test "any list is reported, drawn and corrected as the model says" (
   end = if has_last_line_end { "\n" } else { "" }
   corrected = "{start}{true_lines.join("\n")}{end}"
   exit_code: u8 = if examples.any(example => example.is_wrong()) { 3 } else { 0 }
-  with_book("{start}{lines.join("\n")}{end}", () => {
+  with_rulebook("{start}{lines.join("\n")}{end}", () => {
     for at, map in maps { write_file("map{at}", map.board().rows().join("\n")) }
     expect run_command("check book.txt --draw page.html")
       == CommandResult { exit_code, stdout: model_book.report("book.txt", examples) }
@@ -610,7 +594,7 @@ test "every example that an editor shows is judged, or its line is refused" (
     }
   }
 
-  with_book("{book}last | post.txt | A1 | B1 | hidden", () => {
+  with_rulebook("{book}last | post.txt | A1 | B1 | hidden", () => {
     result = run_command("check book.txt --summary")
     if messages.is_empty() {
       expect result

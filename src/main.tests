@@ -1,37 +1,17 @@
-// These run the real main, and the real Python function, on a simulated machine.
+// These run `sight pair` and `sight compare` on a simulated machine.
 import server/scenarios {
   CommandResult, main_host, read_file, read_file_bytes, run_command, write_file,
 }
 import ./figure_reader { read_figure }
 import ./model_report
-import ./samples { AnyMap, SmallMap, courtyard, earlier_figure }
+import ./samples { AnyMap, SmallMap, earlier_figure }
+import ./scenes { printed_by, refusal, with_rulebook }
 
 const readme: Str = embed "../README.md"
 
-fn with_maps(scene: fn()) {
-  scenarios.run(
-    main,
-    autostart: false,
-    files: [
-      ("courtyard", courtyard),
-      ("gap", ".#\n#.\n"),
-      ("pillar", ".#...\n.....\n"),
-      ("ledge", ".....\n#....\n##.#.\n"),
-      ("ragged", "...\n..\n"),
-      ("lettered", ".x\n"),
-      ("empty", ""),
-    ],
-    scene,
-  )
-}
-
-fn refusal(message: Str) -> CommandResult {
-  CommandResult { exit_code: 2, stderr: "sight: {message}\n" }
-}
-
 test "a pair's rulings list each line, and what the old rule said" with scenarios {
-  with_maps(() => {
-    expect run_command("pair gap a1 B2") == CommandResult {
+  with_rulebook(() => {
+    expect run_command("pair gap.txt a1 B2") == CommandResult {
       stdout: """
         A1 and B2: needs correcting
           From A1, B2 is hidden.
@@ -55,8 +35,8 @@ test "a pair's rulings list each line, and what the old rule said" with scenario
 test "the README's example is what the program prints" with scenarios {
   (_, some(rest)) = readme.cut_text("pair maps/courtyard.txt C4 G5") else panic("no command")
   example = rest.split_text("\n\n").get(2) else panic("no output")
-  with_maps(() => {
-    expect run_command("pair courtyard C4 G5") == CommandResult {
+  with_rulebook(() => {
+    expect run_command("pair yard.txt C4 G5") == CommandResult {
       stdout: example.lines().map(line => "{line.trim_prefix("    ")}\n").join(""),
     }
   })
@@ -65,39 +45,33 @@ test "the README's example is what the program prints" with scenarios {
 test "so is its example of --first-only" with scenarios {
   (_, some(rest)) = readme.cut_text("C4 G5 --first-only") else panic("no command")
   example = rest.split_text("\n\n").get(1) else panic("no output")
-  with_maps(() => {
-    expect run_command("pair courtyard C4 G5 --first-only") == CommandResult {
+  with_rulebook(() => {
+    expect run_command("pair yard.txt C4 G5 --first-only") == CommandResult {
       stdout: example.lines().map(line => "{line.trim_prefix("    ")}\n").join(""),
     }
   })
 }
 
 test "a one-way sighting is named, with the rule that it's under" with scenarios {
-  with_maps(() => {
-    expect run_command("pair pillar A1 C2").stdout.lines()[..3] == [
+  with_rulebook(() => {
+    expect run_command("pair pillar.txt A1 C2").stdout.lines()[..3] == [
       "A1 and C2: needs correcting",
       "  One-way under the old rule: C2 sees A1, but isn't seen back.",
       "  From A1, C2 is partly hidden.",
     ]
-    expect run_command("pair pillar A1 E2").stdout.lines()[..3] == [
+    expect run_command("pair pillar.txt A1 E2").stdout.lines()[..3] == [
       "A1 and E2: needs correcting",
       "  One-way under the new rule: E2 sees A1, but isn't seen back.",
       "  From A1, E2 is hidden.",
     ]
-    expect run_command("pair pillar A2 E2").stdout.lines()[..2]
+    expect run_command("pair pillar.txt A2 E2").stdout.lines()[..2]
       == ["A2 and E2: the old rulings stand", "  From A2, E2 is visible."]
   })
 }
 
-fn printed_by(command: Str) -> Text {
-  result = run_command(command)
-  expect result.exit_code == 0 and result.stderr == ""
-  result.stdout
-}
-
 test "--first-only prints a title and the first piece's view" with scenarios {
-  with_maps(() => {
-    expect printed_by("pair courtyard A1 B1 --first-only") == """
+  with_rulebook(() => {
+    expect printed_by("pair yard.txt A1 B1 --first-only") == """
       A1 looking at B1: the old ruling stands
         From A1, B1 is visible.
           top left: clear
@@ -107,7 +81,7 @@ test "--first-only prints a title and the first piece's view" with scenarios {
           old rule: sees (agrees)
 
       """
-    expect printed_by("pair courtyard B2 C3 --first-only") == """
+    expect printed_by("pair yard.txt B2 C3 --first-only") == """
       B2 looking at C3: needs correcting
         From B2, C3 is hidden.
           top left: blocked where C2 and B3 touch
@@ -117,7 +91,7 @@ test "--first-only prints a title and the first piece's view" with scenarios {
           old rule: sees, slipping between C2 and B3 (wrong)
 
       """
-    expect printed_by("pair courtyard C1 A2 --first-only --draw one.svg") == """
+    expect printed_by("pair yard.txt C1 A2 --first-only --draw one.svg") == """
       C1 looking at A2: the old ruling stands
         From C1, A2 is visible.
           top left: clear
@@ -127,7 +101,7 @@ test "--first-only prints a title and the first piece's view" with scenarios {
           old rule: sees (agrees)
 
       """
-    expect printed_by("pair courtyard a2 c1 --draw one.svg --first-only") == """
+    expect printed_by("pair yard.txt a2 c1 --draw one.svg --first-only") == """
       A2 looking at C1: the old ruling stands
         From A2, C1 is partly hidden.
           top left: clear
@@ -137,7 +111,7 @@ test "--first-only prints a title and the first piece's view" with scenarios {
           old rule: sees (agrees)
 
       """
-    expect printed_by("pair courtyard B1 A6 --first-only") == """
+    expect printed_by("pair yard.txt B1 A6 --first-only") == """
       B1 looking at A6: needs correcting
         From B1, A6 is partly hidden.
           top left: clear
@@ -147,7 +121,7 @@ test "--first-only prints a title and the first piece's view" with scenarios {
           old rule: can't see, stepping on B3 (wrong)
 
       """
-    expect printed_by("pair courtyard D3 A3 --first-only") == """
+    expect printed_by("pair yard.txt D3 A3 --first-only") == """
       D3 looking at A3: the old ruling stands
         From D3, A3 is hidden.
           top left: blocked by B3
@@ -161,22 +135,22 @@ test "--first-only prints a title and the first piece's view" with scenarios {
 }
 
 test "--first-only still names a one-way sighting, and its title goes by one view" with scenarios {
-  with_maps(() => {
-    expect printed_by("pair courtyard C4 G5 --first-only").lines()[..3] == [
+  with_rulebook(() => {
+    expect printed_by("pair yard.txt C4 G5 --first-only").lines()[..3] == [
       "C4 looking at G5: the old ruling stands",
       "  One-way under the old rule: G5 sees C4, but isn't seen back.",
       "  From C4, G5 is hidden.",
     ]
-    expect printed_by("pair pillar A1 E2 --first-only").lines()[1]
+    expect printed_by("pair pillar.txt A1 E2 --first-only").lines()[1]
       == "  One-way under the new rule: E2 sees A1, but isn't seen back."
-    expect printed_by("pair courtyard G5 C4 --first-only").lines()[0]
+    expect printed_by("pair yard.txt G5 C4 --first-only").lines()[0]
       == "G5 looking at C4: needs correcting"
   })
 }
 
 test "--first-only draws what it prints, with the panel that's drawn without it" with scenarios {
-  with_maps(() => {
-    pair = "pair courtyard {each("a2 c1", "C4 G5", "G1 A4")}"
+  with_rulebook(() => {
+    pair = "pair yard.txt {each("a2 c1", "C4 G5", "G1 A4")}"
     options = each("--first-only --draw one.svg", "--draw one.svg --first-only")
     text = printed_by("{pair} {options}")
     expect text == printed_by("{pair} --first-only")
@@ -190,16 +164,16 @@ test "--first-only draws what it prints, with the panel that's drawn without it"
 }
 
 test "--first-only changes no refusal" with scenarios {
-  with_maps(() => {
-    expect run_command("pair courtyard A1 C2 --first-only") == refusal("C2 is a wall")
+  with_rulebook(() => {
+    expect run_command("pair yard.txt A1 C2 --first-only") == refusal("C2 is a wall")
     for mistake in [
       "lost A1 B1",
-      "ragged A1 B1",
-      "gap A1 2B",
-      "gap A1 C1",
-      "gap A1 a1",
-      "gap A1 B2 --draw gap",
-      "gap A1 B2 --draw lost/gap.svg",
+      "ragged.txt A1 B1",
+      "gap.txt A1 2B",
+      "gap.txt A1 C1",
+      "gap.txt A1 a1",
+      "gap.txt A1 B2 --draw gap.txt",
+      "gap.txt A1 B2 --draw lost/gap.svg",
     ] {
       result = run_command("pair {mistake} --first-only")
       expect result.exit_code != 0 and result == run_command("pair {mistake}")
@@ -208,46 +182,47 @@ test "--first-only changes no refusal" with scenarios {
 }
 
 test "pair's help for --draw is true with --first-only too" with scenarios {
-  with_maps(() => {
+  with_rulebook(() => {
     expect printed_by("pair --help").contains("save a drawing of each view that's printed, as SVG")
   })
 }
 
 test "only pair takes --first-only" with scenarios {
-  with_maps(() => {
+  with_rulebook(() => {
     expect printed_by("pair --help").contains("--first-only")
-    expect run_command("{each("compare", "check")} courtyard --first-only")
+    expect run_command("{each("compare", "check")} yard.txt --first-only")
       == refusal("unknown option --first-only (see --help)")
   })
 }
 
 test "a bad map or square is refused" with scenarios {
-  with_maps(() => {
+  with_rulebook(() => {
     expect run_command("pair lost A1 B1") == refusal("lost: no such file or folder")
-    expect run_command("pair empty A1 B1") == refusal("empty: the map has no squares")
-    expect run_command("pair ragged A1 B1")
-      == refusal("ragged: line 2 has 2 squares, but line 1 has 3")
-    expect run_command("pair lettered A1 B1")
-      == refusal("lettered: line 1 has 'x', but a square is '#' or '.'")
-    expect run_command("pair gap A1 2B") == refusal("'2B' isn't the name of a square, such as C4")
-    expect run_command("pair gap A1 C1") == refusal("C1 is off the map, which ends at B2")
-    expect run_command("pair gap A3 A1") == refusal("A3 is off the map, which ends at B2")
-    expect run_command("pair gap A1 B1") == refusal("B1 is a wall")
-    expect run_command("pair gap A1 a1") == refusal("both pieces are on A1")
+    expect run_command("pair empty.txt A1 B1") == refusal("empty.txt: the map has no squares")
+    expect run_command("pair ragged.txt A1 B1")
+      == refusal("ragged.txt: line 2 has 2 squares, but line 1 has 3")
+    expect run_command("pair lettered.txt A1 B1")
+      == refusal("lettered.txt: line 1 has 'x', but a square is '#' or '.'")
+    expect run_command("pair gap.txt A1 2B")
+      == refusal("'2B' isn't the name of a square, such as C4")
+    expect run_command("pair gap.txt A1 C1") == refusal("C1 is off the map, which ends at B2")
+    expect run_command("pair gap.txt A3 A1") == refusal("A3 is off the map, which ends at B2")
+    expect run_command("pair gap.txt A1 B1") == refusal("B1 is a wall")
+    expect run_command("pair gap.txt A1 a1") == refusal("both pieces are on A1")
   })
 }
 
 test "each map gets its own totals" with scenarios {
-  with_maps(() => {
-    expect run_command("compare gap pillar --summary") == CommandResult {
+  with_rulebook(() => {
+    expect run_command("compare gap.txt pillar.txt --summary") == CommandResult {
       stdout: """
-        # gap
+        # gap.txt
         Pairs of open squares: 1
         Need correcting: 1
         One-way under the old rule: 0
         One-way under the new rule: 0
 
-        # pillar
+        # pillar.txt
         Pairs of open squares: 36
         Need correcting: 4
         One-way under the old rule: 2
@@ -259,89 +234,90 @@ test "each map gets its own totals" with scenarios {
 }
 
 test "a comparison gives the whole ruling on each pair that it found" with scenarios {
-  with_maps(() => {
-    expect run_command("compare pillar").stdout
+  with_rulebook(() => {
+    expect run_command("compare pillar.txt").stdout
       == [
-        run_command("compare pillar --summary").stdout,
+        run_command("compare pillar.txt --summary").stdout,
         "## Where the old ruling depended on which piece was looking\n",
-        run_command("pair pillar A1 C2").stdout,
-        run_command("pair pillar C1 A2").stdout,
+        run_command("pair pillar.txt A1 C2").stdout,
+        run_command("pair pillar.txt C1 A2").stdout,
         "## Other pairs that need correcting\n",
-        run_command("pair pillar A1 D2").stdout,
-        run_command("pair pillar A1 E2").stdout,
+        run_command("pair pillar.txt A1 D2").stdout,
+        run_command("pair pillar.txt A1 E2").stdout,
       ].join("\n")
   })
 }
 
 test "one bad map stops the comparison before it prints anything" with scenarios {
-  with_maps(() => {
-    expect run_command("compare gap empty") == refusal("empty: the map has no squares")
+  with_rulebook(() => {
+    expect run_command("compare gap.txt empty.txt") == refusal("empty.txt: the map has no squares")
     expect run_command("compare").exit_code == 2
   })
 }
 
 test "a pair can be drawn, but not over its map" with scenarios {
-  with_maps(() => {
-    expect run_command("pair gap A1 B2 --draw gap.svg") == run_command("pair gap A1 B2")
+  with_rulebook(() => {
+    expect run_command("pair gap.txt A1 B2 --draw gap.svg") == run_command("pair gap.txt A1 B2")
     expect read_file("gap.svg") is some(svg) and svg.contains("From B2, A1 is hidden.")
-    expect run_command("pair gap A1 B2 --draw ./gap")
-      == refusal("the drawing would overwrite the map gap")
-    expect read_file("gap") == ".#\n#.\n"
-    expect run_command("pair gap A1 B2 --draw lost/gap.svg").exit_code == 1
+    expect run_command("pair gap.txt A1 B2 --draw ./gap.txt")
+      == refusal("the drawing would overwrite the map gap.txt")
+    expect read_file("gap.txt") == ".#\n#.\n"
+    expect run_command("pair gap.txt A1 B2 --draw lost/gap.svg").exit_code == 1
   })
 }
 
 test "the page draws each pair that needs correcting" with scenarios {
-  with_maps(() => {
-    expect run_command("compare gap pillar --draw page.html") == run_command("compare gap pillar")
+  with_rulebook(() => {
+    expect run_command("compare gap.txt pillar.txt --draw page.html")
+      == run_command("compare gap.txt pillar.txt")
     page = read_file("page.html") else panic("no page")
     expect page.count("<svg") == 5 and page.count("<h1>") == 2 and page.count("<h2>") == 3
     for pair in ["A1 and B2", "A1 and C2", "C1 and A2", "A1 and D2", "A1 and E2"] {
       expect page.count("{pair}: needs correcting") == 1
     }
 
-    expect run_command("compare gap pillar --draw pillar")
-      == refusal("the drawing would overwrite the map pillar")
+    expect run_command("compare gap.txt pillar.txt --draw pillar.txt")
+      == refusal("the drawing would overwrite the map pillar.txt")
   })
 }
 
 test "--summary shortens the report, and not the page" with scenarios {
-  with_maps(() => {
-    expect run_command("compare gap pillar --draw whole.html").exit_code == 0
-    expect run_command("compare gap pillar --summary --draw page.html")
-      == run_command("compare gap pillar --summary")
+  with_rulebook(() => {
+    expect run_command("compare gap.txt pillar.txt --draw whole.html").exit_code == 0
+    expect run_command("compare gap.txt pillar.txt --summary --draw page.html")
+      == run_command("compare gap.txt pillar.txt --summary")
     expect read_file("page.html") is some(page) and read_file("whole.html") == page
   })
 }
 
 test "the page replaces no map, and isn't touched if a map is bad" with scenarios {
-  with_maps(() => {
-    name = each("gap", "pillar", "ledge")
+  with_rulebook(() => {
+    name = each("gap.txt", "pillar.txt", "ledge.txt")
     map = read_file(name)
-    expect run_command("compare gap pillar ledge --draw {name}")
+    expect run_command("compare gap.txt pillar.txt ledge.txt --draw {name}")
       == refusal("the drawing would overwrite the map {name}")
     expect read_file(name) == map
 
     write_file("page.html", "an earlier page")
-    expect run_command("compare gap empty --draw page.html")
-      == refusal("empty: the map has no squares")
+    expect run_command("compare gap.txt empty.txt --draw page.html")
+      == refusal("empty.txt: the map has no squares")
     expect read_file("page.html") == "an earlier page"
   })
 }
 
 // This is what the shell makes of `compare --draw maps/*`, with the page's name left out.
 test "the page doesn't replace a map that isn't being compared" with scenarios {
-  with_maps(() => {
-    result = run_command("compare --draw gap ledge pillar")
-    expect read_file("gap") == ".#\n#.\n"
-    expect result == refusal("the drawing would overwrite gap, which isn't a drawing")
+  with_rulebook(() => {
+    result = run_command("compare --draw gap.txt ledge.txt pillar.txt")
+    expect read_file("gap.txt") == ".#\n#.\n"
+    expect result == refusal("the drawing would overwrite gap.txt, which isn't a drawing")
   })
 }
 
 const drawing_commands: List<Text> = [
-  "pair gap A1 B2",
-  "pair gap A1 B2 --first-only",
-  "compare gap",
+  "pair gap.txt A1 B2",
+  "pair gap.txt A1 B2 --first-only",
+  "compare gap.txt",
 ]
 
 // `slip` may be nothing, or may spoil the map, which is still somebody's work.
@@ -353,7 +329,7 @@ test "no drawing replaces any map, even one with a mistake in it" (
   rows = map.board().rows().join("\n")
   at = 1 + place % rows.size
   contents = concat([each("", "\u{feff}", "\n", " "), rows.bytes[..at], slip, rows.bytes[at..]])
-  with_maps(() => {
+  with_rulebook(() => {
     write_file("other", contents)
     for command in drawing_commands {
       result = run_command("{command} --draw other")
@@ -364,12 +340,12 @@ test "no drawing replaces any map, even one with a mistake in it" (
 }
 
 test "a drawing replaces an earlier one of either kind, or an empty file" with scenarios {
-  with_maps(() => {
+  with_rulebook(() => {
     command = each(drawing_commands)
     expect run_command("{command} --draw fresh").exit_code == 0
-    expect run_command("pair pillar A1 C2 --draw figure").exit_code == 0
-    expect run_command("compare pillar --draw page").exit_code == 0
-    for earlier in ["figure", "page", "empty"] {
+    expect run_command("pair pillar.txt A1 C2 --draw figure").exit_code == 0
+    expect run_command("compare pillar.txt --draw page").exit_code == 0
+    for earlier in ["figure", "page", "empty.txt"] {
       expect run_command("{command} --draw {earlier}") == run_command(command)
       expect read_file(earlier) == read_file("fresh")
     }
@@ -377,7 +353,7 @@ test "a drawing replaces an earlier one of either kind, or an empty file" with s
 }
 
 test "a full disk is reported, and leaves the earlier drawing" with scenarios {
-  with_maps(() => {
+  with_rulebook(() => {
     write_file("drawing", earlier_figure)
     main_host().edit_disk(disk => { disk.free_bytes = 1000 })
     expect run_command("{each(drawing_commands)} --draw drawing") == CommandResult {
@@ -390,8 +366,8 @@ test "a full disk is reported, and leaves the earlier drawing" with scenarios {
 }
 
 test "an old one-way sighting that still stands is reported, and isn't drawn" with scenarios {
-  with_maps(() => {
-    expect run_command("compare ledge --draw page.html").stdout.contains("""
+  with_rulebook(() => {
+    expect run_command("compare ledge.txt --draw page.html").stdout.contains("""
       A1 and E3: the old rulings stand
         One-way under the old rule: A1 sees E3, but isn't seen back.
         One-way under the new rule: A1 sees E3, but isn't seen back.
@@ -420,7 +396,7 @@ fn page_part(name: Str, board: Board) -> Text {
 }
 
 fn check_comparison(boards: [Board]) {
-  with_maps(() => {
+  with_rulebook(() => {
     var names = List<Text>(), reports = List<Text>(), parts = ""
     for at, board in boards {
       name = "map{at}"

@@ -3,22 +3,9 @@ import sim
 import server/scenarios {
   CommandResult, main_host, read_file, read_file_bytes, run_command, write_file,
 }
-import ./main
 import ./old_rule { OldRule }
-import ./samples { courtyard, earlier_figure, earlier_page }
-
-fn with_rulebook(scene: fn()) {
-  scenarios.run(
-    main.main,
-    autostart: false,
-    files: [
-      ("yard.txt", courtyard),
-      ("gap.txt", ".#\n#.\n"),
-      ("book.txt", "Page 4 | yard.txt | C4 | G5 | visible\n"),
-    ],
-    scene,
-  )
-}
+import ./samples { earlier_figure, earlier_page }
+import ./scenes { refusal, with_rulebook }
 
 const commands: List<Text> = [
   "pair yard.txt C4 G5",
@@ -28,10 +15,7 @@ const commands: List<Text> = [
 ]
 
 fn not_a_drawing(name: Str) -> CommandResult {
-  CommandResult {
-    exit_code: 2,
-    stderr: "sight: the drawing would overwrite {name}, which isn't a drawing\n",
-  }
+  refusal("the drawing would overwrite {name}, which isn't a drawing")
 }
 
 const hand_written_page: Str = """
@@ -177,7 +161,6 @@ table Unusable      | path: Str         | reason: Str {
 
 test "no command starts work that it has nowhere to draw, or creates anything" with scenarios {
   with_rulebook(() => {
-    write_file("maps/hall.txt", "..\n")
     names = file_names()
     for command in commands {
       for name in Unusable.all {
@@ -195,7 +178,6 @@ test "no command starts work that it has nowhere to draw, or creates anything" w
 
 test "bad input is refused as usual, even if there's nowhere to draw" with scenarios {
   with_rulebook(() => {
-    write_file("maps/hall.txt", "..\n")
     for mistake in [
       "pair lost.txt C4 G5",
       "pair yard.txt C4 C2",
@@ -204,11 +186,9 @@ test "bad input is refused as usual, even if there's nowhere to draw" with scena
       "check gap.txt",
       "check book.txt --summary --corrected",
     ] {
-      refusal = run_command(mistake)
-      expect refusal.exit_code == 2
-      for name in Unusable.all {
-        expect run_command("{mistake} --draw {name.path}") == refusal
-      }
+      usual = run_command(mistake)
+      expect usual.exit_code == 2
+      for name in Unusable.all { expect run_command("{mistake} --draw {name.path}") == usual }
     }
   })
 }
