@@ -1,8 +1,8 @@
 // These run `sight check` on a simulated machine.
-import server/scenarios { CommandResult, main_host, read_file, run_command, write_file }
+import server/scenarios { CommandResult, read_file, run_command, write_file }
 import ./figure_reader { read_figure }
 import ./model_book { ModelExample }
-import ./samples { AnyMap, earlier_figure }
+import ./samples { AnyMap }
 import ./scenes { nook, post, refusal, with_rulebook }
 
 const readme: Str = embed "../README.md"
@@ -412,49 +412,12 @@ test "the page has the totals and the wrong examples, whatever is printed" with 
   })
 }
 
-test "the page replaces an earlier drawing, even if every example is right" with scenarios {
+test "there's a page even if every example is right" with scenarios {
   with_rulebook("a | post.txt | A1 | B1 | sees", () => {
-    write_file("page.html", each("", earlier_figure))
     expect run_command("check book.txt --draw page.html").exit_code == 0
     expect read_file("page.html") is some(page)
       and page.contains("Need correcting: 0")
       and not page.contains("<svg")
-  })
-}
-
-test "the page replaces neither the list nor any map" with scenarios {
-  (name, title) = each(
-    ("book.txt", "the list book.txt"),
-    ("maps/../book.txt", "the list book.txt"),
-    ("nook.txt", "the map nook.txt"),
-    ("yard.txt", "yard.txt, which isn't a drawing"),
-  )
-  with_rulebook(mixed_book, () => {
-    before = read_file(name)
-    expect run_command("check book.txt --draw {name}")
-      == refusal("the drawing would overwrite {title}")
-    expect read_file(name) == before
-  })
-}
-
-test "nothing is drawn for a list with a bad line" with scenarios {
-  with_rulebook("{mixed_book}\nLast | post.txt | A1 | B2 | sees", () => {
-    expect run_command("check book.txt --draw page.html")
-      == refusal("book.txt: line 4: B2 is a wall")
-    expect read_file("page.html") is none
-  })
-}
-
-test "a page that can't be saved ends in 1, and leaves the earlier one" with scenarios {
-  with_rulebook(mixed_book, () => {
-    write_file("page.html", earlier_figure)
-    main_host().edit_disk(disk => { disk.free_bytes = 1000 })
-    expect run_command("check book.txt --draw page.html") == CommandResult {
-      exit_code: 1,
-      stderr: "sight: couldn't write \"page.html\": the disk is full\n",
-    }
-
-    expect read_file("page.html") == earlier_figure
   })
 }
 

@@ -1,10 +1,8 @@
 // These run `sight pair` and `sight compare` on a simulated machine.
-import server/scenarios {
-  CommandResult, main_host, read_file, read_file_bytes, run_command, write_file,
-}
+import server/scenarios { CommandResult, read_file, run_command, write_file }
 import ./figure_reader { read_figure }
 import ./model_report
-import ./samples { AnyMap, SmallMap, earlier_figure }
+import ./samples { SmallMap }
 import ./scenes { printed_by, refusal, with_rulebook }
 
 const readme: Str = embed "../README.md"
@@ -148,6 +146,13 @@ test "--first-only still names a one-way sighting, and its title goes by one vie
   })
 }
 
+test "a pair's figure is saved, and changes nothing that's printed" with scenarios {
+  with_rulebook(() => {
+    expect run_command("pair gap.txt A1 B2 --draw gap.svg") == run_command("pair gap.txt A1 B2")
+    expect read_file("gap.svg") is some(svg) and svg.contains("From B2, A1 is hidden.")
+  })
+}
+
 test "--first-only draws what it prints, with the panel that's drawn without it" with scenarios {
   with_rulebook(() => {
     pair = "pair yard.txt {each("a2 c1", "C4 G5", "G1 A4")}"
@@ -255,17 +260,6 @@ test "one bad map stops the comparison before it prints anything" with scenarios
   })
 }
 
-test "a pair can be drawn, but not over its map" with scenarios {
-  with_rulebook(() => {
-    expect run_command("pair gap.txt A1 B2 --draw gap.svg") == run_command("pair gap.txt A1 B2")
-    expect read_file("gap.svg") is some(svg) and svg.contains("From B2, A1 is hidden.")
-    expect run_command("pair gap.txt A1 B2 --draw ./gap.txt")
-      == refusal("the drawing would overwrite the map gap.txt")
-    expect read_file("gap.txt") == ".#\n#.\n"
-    expect run_command("pair gap.txt A1 B2 --draw lost/gap.svg").exit_code == 1
-  })
-}
-
 test "the page draws each pair that needs correcting" with scenarios {
   with_rulebook(() => {
     expect run_command("compare gap.txt pillar.txt --draw page.html")
@@ -275,9 +269,6 @@ test "the page draws each pair that needs correcting" with scenarios {
     for pair in ["A1 and B2", "A1 and C2", "C1 and A2", "A1 and D2", "A1 and E2"] {
       expect page.count("{pair}: needs correcting") == 1
     }
-
-    expect run_command("compare gap.txt pillar.txt --draw pillar.txt")
-      == refusal("the drawing would overwrite the map pillar.txt")
   })
 }
 
@@ -287,81 +278,6 @@ test "--summary shortens the report, and not the page" with scenarios {
     expect run_command("compare gap.txt pillar.txt --summary --draw page.html")
       == run_command("compare gap.txt pillar.txt --summary")
     expect read_file("page.html") is some(page) and read_file("whole.html") == page
-  })
-}
-
-test "the page replaces no map, and isn't touched if a map is bad" with scenarios {
-  with_rulebook(() => {
-    name = each("gap.txt", "pillar.txt", "ledge.txt")
-    map = read_file(name)
-    expect run_command("compare gap.txt pillar.txt ledge.txt --draw {name}")
-      == refusal("the drawing would overwrite the map {name}")
-    expect read_file(name) == map
-
-    write_file("page.html", "an earlier page")
-    expect run_command("compare gap.txt empty.txt --draw page.html")
-      == refusal("empty.txt: the map has no squares")
-    expect read_file("page.html") == "an earlier page"
-  })
-}
-
-// This is what the shell makes of `compare --draw maps/*`, with the page's name left out.
-test "the page doesn't replace a map that isn't being compared" with scenarios {
-  with_rulebook(() => {
-    result = run_command("compare --draw gap.txt ledge.txt pillar.txt")
-    expect read_file("gap.txt") == ".#\n#.\n"
-    expect result == refusal("the drawing would overwrite gap.txt, which isn't a drawing")
-  })
-}
-
-const drawing_commands: List<Text> = [
-  "pair gap.txt A1 B2",
-  "pair gap.txt A1 B2 --first-only",
-  "compare gap.txt",
-]
-
-// `slip` may be nothing, or may spoil the map, which is still somebody's work.
-test "no drawing replaces any map, even one with a mistake in it" (
-  map: AnyMap,
-  slip: List<u8>,
-  place: u8,
-) with scenarios {
-  rows = map.board().rows().join("\n")
-  at = 1 + place % rows.size
-  contents = concat([each("", "\u{feff}", "\n", " "), rows.bytes[..at], slip, rows.bytes[at..]])
-  with_rulebook(() => {
-    write_file("other", contents)
-    for command in drawing_commands {
-      result = run_command("{command} --draw other")
-      expect read_file_bytes("other") == contents
-      expect result == refusal("the drawing would overwrite other, which isn't a drawing")
-    }
-  })
-}
-
-test "a drawing replaces an earlier one of either kind, or an empty file" with scenarios {
-  with_rulebook(() => {
-    command = each(drawing_commands)
-    expect run_command("{command} --draw fresh").exit_code == 0
-    expect run_command("pair pillar.txt A1 C2 --draw figure").exit_code == 0
-    expect run_command("compare pillar.txt --draw page").exit_code == 0
-    for earlier in ["figure", "page", "empty.txt"] {
-      expect run_command("{command} --draw {earlier}") == run_command(command)
-      expect read_file(earlier) == read_file("fresh")
-    }
-  })
-}
-
-test "a full disk is reported, and leaves the earlier drawing" with scenarios {
-  with_rulebook(() => {
-    write_file("drawing", earlier_figure)
-    main_host().edit_disk(disk => { disk.free_bytes = 1000 })
-    expect run_command("{each(drawing_commands)} --draw drawing") == CommandResult {
-      exit_code: 1,
-      stderr: "sight: couldn't write \"drawing\": the disk is full\n",
-    }
-
-    expect read_file("drawing") == earlier_figure
   })
 }
 

@@ -1,10 +1,11 @@
-// These test what --draw may replace, in every command, by the real main on a simulated machine.
+// These test what becomes of --draw's file, in every command. What a drawing shows is tested with
+// its command, and the scripts in test/ try real links, pipes and streams.
 import sim
 import server/scenarios {
   CommandResult, main_host, read_file, read_file_bytes, run_command, write_file,
 }
 import ./old_rule { OldRule }
-import ./samples { earlier_figure, earlier_page }
+import ./samples { AnyMap, earlier_figure, earlier_page }
 import ./scenes { refusal, with_rulebook }
 
 const commands: List<Text> = [
@@ -16,6 +17,72 @@ const commands: List<Text> = [
 
 fn not_a_drawing(name: Str) -> CommandResult {
   refusal("the drawing would overwrite {name}, which isn't a drawing")
+}
+
+fn file_names() -> List<Text> { main_host().edit_disk(disk => disk.files.keys()).sorted() }
+
+test "every command replaces any drawing, old or new, and an empty file" with scenarios {
+  // The second list needs no correcting, so its page has no figures.
+  with_rulebook("Page 4 | yard.txt | C4 | G5 | {each("visible", "hidden")}", () => {
+    var replaceable: List<Text> = ["", earlier_figure, earlier_page]
+    for at, command in commands {
+      expect run_command("{command} --draw drawing{at}") == run_command(command)
+      replaceable.push(read_file("drawing{at}") else panic("no drawing"))
+    }
+
+    for at, command in commands {
+      for contents in replaceable {
+        write_file("out", contents)
+        expect run_command("{command} --draw out") == run_command(command)
+        expect read_file("out") == read_file("drawing{at}")
+      }
+    }
+  })
+}
+
+test "no command replaces a map or a list that it reads, under any name" with scenarios {
+  (command, name, title) = each(
+    ("pair gap.txt A1 B2", "./gap.txt", "the map gap.txt"),
+    ("compare gap.txt pillar.txt ledge.txt", "gap.txt", "the map gap.txt"),
+    ("compare gap.txt pillar.txt ledge.txt", "pillar.txt", "the map pillar.txt"),
+    ("compare gap.txt pillar.txt ledge.txt", "ledge.txt", "the map ledge.txt"),
+    ("check book.txt", "book.txt", "the list book.txt"),
+    ("check book.txt", "maps/../book.txt", "the list book.txt"),
+    ("check book.txt", "nook.txt", "the map nook.txt"),
+  )
+  with_rulebook("<Cover> | post.txt | A1 | C3 | visible\nNook | nook.txt | B1 | C2 | sees", () => {
+    before = read_file(name)
+    expect run_command("{command} --draw {name}") == refusal("the drawing would overwrite {title}")
+    expect read_file(name) == before
+  })
+}
+
+// The first is what the shell makes of `compare --draw maps/*`, with the page's name left out.
+test "a map that isn't being read isn't replaced either" with scenarios {
+  command = each("compare --draw gap.txt ledge.txt pillar.txt", "check book.txt --draw gap.txt")
+  with_rulebook(() => {
+    expect run_command(command) == not_a_drawing("gap.txt")
+    expect read_file("gap.txt") == ".#\n#.\n"
+  })
+}
+
+// `slip` may be nothing, or may spoil the map, which is still somebody's work.
+test "no drawing replaces any map, even one with a mistake in it" (
+  map: AnyMap,
+  slip: List<u8>,
+  place: u8,
+) with scenarios {
+  rows = map.board().rows().join("\n")
+  at = 1 + place % rows.size
+  contents = concat([each("", "\u{feff}", "\n", " "), rows.bytes[..at], slip, rows.bytes[at..]])
+  with_rulebook(() => {
+    write_file("other", contents)
+    for command in commands {
+      result = run_command("{command} --draw other")
+      expect read_file_bytes("other") == contents
+      expect result == not_a_drawing("other")
+    }
+  })
 }
 
 const hand_written_page: Str = """
@@ -77,26 +144,6 @@ test "no command replaces a file that somebody else began" (
   })
 }
 
-test "every command replaces any drawing, old or new, and an empty file" with scenarios {
-  with_rulebook(() => {
-    var replaceable: List<Text> = ["", earlier_figure, earlier_page]
-    for at, command in commands {
-      _ = run_command("{command} --draw drawing{at}")
-      replaceable.push(read_file("drawing{at}") else panic("no drawing"))
-    }
-
-    for at, command in commands {
-      for contents in replaceable {
-        write_file("out", contents)
-        expect run_command("{command} --draw out") == run_command(command)
-        expect read_file("out") == read_file("drawing{at}")
-      }
-    }
-  })
-}
-
-fn file_names() -> List<Text> { main_host().edit_disk(disk => disk.files.keys()).sorted() }
-
 type Outcome = refused | lost | saved_after
 
 // The authors save their work just before each of the command's file operations in turn. The
@@ -131,6 +178,19 @@ test "work that's saved during a run is only lost in the moment that the README 
     expect outcomes.count(outcome => outcome == :lost) <= if earlier is none { 3 } else { 4 }
     outcomes.dedup()
     expect outcomes == [:refused, :lost, :saved_after]
+  })
+}
+
+test "a full disk is reported, and leaves the earlier drawing" with scenarios {
+  with_rulebook(() => {
+    write_file("drawing", earlier_figure)
+    main_host().edit_disk(disk => { disk.free_bytes = 1000 })
+    expect run_command("{each(commands)} --draw drawing") == CommandResult {
+      exit_code: 1,
+      stderr: "sight: couldn't write \"drawing\": the disk is full\n",
+    }
+
+    expect read_file("drawing") == earlier_figure
   })
 }
 
@@ -176,19 +236,47 @@ test "no command starts work that it has nowhere to draw, or creates anything" w
   })
 }
 
-test "bad input is refused as usual, even if there's nowhere to draw" with scenarios {
-  with_rulebook(() => {
-    for mistake in [
-      "pair lost.txt C4 G5",
-      "pair yard.txt C4 C2",
-      "pair yard.txt C4 C4 --first-only",
-      "compare yard.txt book.txt",
-      "check gap.txt",
-      "check book.txt --summary --corrected",
-    ] {
-      usual = run_command(mistake)
-      expect usual.exit_code == 2
-      for name in Unusable.all { expect run_command("{mistake} --draw {name.path}") == usual }
+// The list's first line is good, and so is the first map that's compared.
+const bad_book: Str = "Page 4 | yard.txt | C4 | G5 | visible\nLast | post.txt | A1 | B2 | sees"
+
+const five_fields: Str = "expected five fields: name | map | first square | second square | ruling"
+
+const mistakes: List<(Text, Text)> = [
+  ("pair lost.txt C4 G5", "lost.txt: no such file or folder"),
+  ("pair yard.txt C4 C2", "C2 is a wall"),
+  ("pair yard.txt C4 C4 --first-only", "both pieces are on C4"),
+  ("compare gap.txt empty.txt", "empty.txt: the map has no squares"),
+  ("compare yard.txt book.txt", "book.txt: line 1 has 'P', but a square is '#' or '.'"),
+  ("check book.txt", "book.txt: line 2: B2 is a wall"),
+  ("check gap.txt", "gap.txt: line 1: {five_fields}\ngap.txt: line 2: {five_fields}"),
+  ("check book.txt --summary --corrected", "--summary can't be used with --corrected"),
+]
+
+test "bad input creates no drawing, and leaves an earlier one" with scenarios {
+  with_rulebook(bad_book, () => {
+    write_file("earlier", earlier_page)
+    names = file_names()
+    for (command, message) in mistakes {
+      expect run_command("{command} --draw new") == refusal(message)
+      expect run_command("{command} --draw earlier") == refusal(message)
+      expect file_names() == names and read_file("earlier") == earlier_page
     }
+  })
+}
+
+test "bad input is refused as usual, even if there's nowhere to draw" with scenarios {
+  with_rulebook(bad_book, () => {
+    for (command, message) in mistakes {
+      expect run_command(command) == refusal(message)
+      for name in Unusable.all {
+        expect run_command("{command} --draw {name.path}") == refusal(message)
+      }
+    }
+  })
+}
+
+test "pair names a file that it mustn't replace ahead of a bad square" with scenarios {
+  with_rulebook(() => {
+    expect run_command("pair yard.txt C4 C2 --draw gap.txt") == not_a_drawing("gap.txt")
   })
 }
