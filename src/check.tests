@@ -6,6 +6,7 @@ import ./samples { AnyMap }
 import ./scenes { nook, post, refusal, with_rulebook }
 
 const readme: Str = embed "../README.md"
+const golden_page: Str = embed "../test/golden/long_title.html"
 
 fn totals(list: Str, count: Int, wrong: Int, one_ways: Int) -> Text {
   "# {list}\nExamples: {count}\nNeed correcting: {wrong}\nOne-way under the new rule: {one_ways}\n"
@@ -409,6 +410,18 @@ test "the page has the totals and the wrong examples, whatever is printed" with 
     expect page.contains("<h1>book.txt</h1><ul><li>Examples: 3</li><li>Need correcting: 2</li>")
     expect page.count("<svg") == 2 and not page.contains("Right")
     expect page.contains(">&lt;Cover&gt; &amp; back (post.txt, A1 and C3): printed ")
+  })
+}
+
+test "a page on standard output is exact, and comes before the report" with scenarios {
+  book = """
+    Chapter 3, "Creeping past the well & the woodpile", the second picture | gap.txt | A1 | B2 | both see
+    Page 9 | gap.txt | B2 | A1 | hidden
+
+    """
+  with_rulebook(book, () => {
+    expect run_command("check book.txt --summary --draw /dev/stdout")
+      == CommandResult { exit_code: 3, stdout: golden_page + totals("book.txt", 2, 1, 0) }
   })
 }
 

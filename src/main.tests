@@ -6,6 +6,7 @@ import ./samples { SmallMap }
 import ./scenes { printed_by, refusal, with_rulebook }
 
 const readme: Str = embed "../README.md"
+const golden_figure: Str = embed "../test/golden/first_view.svg"
 
 test "a pair's rulings list each line, and what the old rule said" with scenarios {
   with_rulebook(() => {
@@ -64,6 +65,57 @@ test "a one-way sighting is named, with the rule that it's under" with scenarios
     ]
     expect run_command("pair pillar.txt A2 E2").stdout.lines()[..2]
       == ["A2 and E2: the old rulings stand", "  From A2, E2 is visible."]
+  })
+}
+
+test "a sighting that's one-way under both rules is printed and drawn with both notes"
+    with scenarios {
+  with_rulebook(() => {
+    text = printed_by("pair ledge.txt A1 E3 --draw both.svg")
+    expect text == """
+      A1 and E3: the old rulings stand
+        One-way under the old rule: A1 sees E3, but isn't seen back.
+        One-way under the new rule: A1 sees E3, but isn't seen back.
+        From A1, E3 is partly hidden.
+          top left: clear
+          top right: clear
+          bottom left: blocked by D3
+          bottom right: blocked by D3
+          old rule: sees (agrees)
+        From E3, A1 is hidden.
+          top left: blocked by D3
+          top right: blocked by D3
+          bottom left: blocked by D3
+          bottom right: blocked by D3
+          old rule: can't see, stepping on D3 (agrees)
+
+      """
+    shown = read_figure(read_file("both.svg") else panic("no figure"))
+    expect shown.heading + shown.panels.flat_map(panel => panel.caption)
+      == text.lines().map(line => "{line.trim()}")
+  })
+}
+
+test "a column after Z has two letters, in either case" with scenarios {
+  with_rulebook(() => {
+    open = ".".repeat(26)
+    write_file("wide.txt", "{open}#.\n{open}..\n{open}#.\n")
+    expect printed_by("pair wide.txt z1 ab3") == """
+      Z1 and AB3: the old rulings stand
+        From Z1, AB3 is partly hidden.
+          top left: clear
+          top right: blocked by AA1
+          bottom left: blocked by AA3
+          bottom right: clear
+          old rule: sees (agrees)
+        From AB3, Z1 is partly hidden.
+          top left: clear
+          top right: blocked by AA1
+          bottom left: blocked by AA3
+          bottom right: clear
+          old rule: sees (agrees)
+
+      """
   })
 }
 
@@ -168,6 +220,23 @@ test "--first-only draws what it prints, with the panel that's drawn without it"
   })
 }
 
+test "a figure on standard output is exact, and comes before the text" with scenarios {
+  with_rulebook(() => {
+    expect printed_by("pair pillar.txt A1 C2 --first-only --draw /dev/stdout")
+      == golden_figure + """
+        A1 looking at C2: needs correcting
+          One-way under the old rule: C2 sees A1, but isn't seen back.
+          From A1, C2 is partly hidden.
+            top left: blocked by B1
+            top right: blocked by B1
+            bottom left: clear
+            bottom right: blocked by B1
+            old rule: can't see, stepping on B1 (wrong)
+
+        """
+  })
+}
+
 test "--first-only changes no refusal" with scenarios {
   with_rulebook(() => {
     expect run_command("pair yard.txt A1 C2 --first-only") == refusal("C2 is a wall")
@@ -235,6 +304,110 @@ test "each map gets its own totals" with scenarios {
 
         """,
     }
+  })
+}
+
+test "a map may have blank space around it, or no pairs" with scenarios {
+  with_rulebook(() => {
+    write_file("gap.txt", "\u{feff}.# \r\n#.\r\n\r\n")
+    write_file("cell.txt", "#.#")
+    expect printed_by("compare ledge.txt gap.txt cell.txt --summary") == """
+      # ledge.txt
+      Pairs of open squares: 55
+      Need correcting: 3
+      One-way under the old rule: 3
+      One-way under the new rule: 2
+
+      # gap.txt
+      Pairs of open squares: 1
+      Need correcting: 1
+      One-way under the old rule: 0
+      One-way under the new rule: 0
+
+      # cell.txt
+      Pairs of open squares: 0
+      Need correcting: 0
+      One-way under the old rule: 0
+      One-way under the new rule: 0
+
+      """
+  })
+}
+
+test "a comparison lists the old one-way sightings, and then the other corrections" with scenarios {
+  with_rulebook(() => {
+    expect printed_by("compare pillar.txt") == """
+      # pillar.txt
+      Pairs of open squares: 36
+      Need correcting: 4
+      One-way under the old rule: 2
+      One-way under the new rule: 2
+
+      ## Where the old ruling depended on which piece was looking
+
+      A1 and C2: needs correcting
+        One-way under the old rule: C2 sees A1, but isn't seen back.
+        From A1, C2 is partly hidden.
+          top left: blocked by B1
+          top right: blocked by B1
+          bottom left: clear
+          bottom right: blocked by B1
+          old rule: can't see, stepping on B1 (wrong)
+        From C2, A1 is partly hidden.
+          top left: blocked by B1
+          top right: blocked by B1
+          bottom left: clear
+          bottom right: clear
+          old rule: sees (agrees)
+
+      C1 and A2: needs correcting
+        One-way under the old rule: A2 sees C1, but isn't seen back.
+        From C1, A2 is partly hidden.
+          top left: blocked by B1
+          top right: blocked by B1
+          bottom left: blocked by B1
+          bottom right: clear
+          old rule: can't see, stepping on B1 (wrong)
+        From A2, C1 is partly hidden.
+          top left: blocked by B1
+          top right: blocked by B1
+          bottom left: clear
+          bottom right: clear
+          old rule: sees (agrees)
+
+      ## Other pairs that need correcting
+
+      A1 and D2: needs correcting
+        One-way under the new rule: D2 sees A1, but isn't seen back.
+        From A1, D2 is hidden.
+          top left: blocked by B1
+          top right: blocked by B1
+          bottom left: blocked by B1
+          bottom right: blocked by B1
+          old rule: can't see, stepping on B1 (agrees)
+        From D2, A1 is partly hidden.
+          top left: blocked by B1
+          top right: blocked by B1
+          bottom left: clear
+          bottom right: clear
+          old rule: can't see, stepping on B1 (wrong)
+
+      A1 and E2: needs correcting
+        One-way under the new rule: E2 sees A1, but isn't seen back.
+        From A1, E2 is hidden.
+          top left: blocked by B1
+          top right: blocked by B1
+          bottom left: blocked by B1
+          bottom right: blocked by B1
+          old rule: can't see, stepping on B1 (agrees)
+        From E2, A1 is partly hidden.
+          top left: blocked by B1
+          top right: blocked by B1
+          bottom left: clear
+          bottom right: clear
+          old rule: can't see, stepping on B1 (wrong)
+
+      """
   })
 }
 

@@ -246,6 +246,7 @@ const mistakes: List<(Text, Text)> = [
   ("pair yard.txt C4 C2", "C2 is a wall"),
   ("pair yard.txt C4 C4 --first-only", "both pieces are on C4"),
   ("compare gap.txt empty.txt", "empty.txt: the map has no squares"),
+  ("compare gap.txt ragged.txt", "ragged.txt: line 2 has 2 squares, but line 1 has 3"),
   ("compare yard.txt book.txt", "book.txt: line 1 has 'P', but a square is '#' or '.'"),
   ("check book.txt", "book.txt: line 2: B2 is a wall"),
   ("check gap.txt", "gap.txt: line 1: {five_fields}\ngap.txt: line 2: {five_fields}"),
