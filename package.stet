@@ -4,6 +4,6 @@ stet 55 sha384:26ddffcae810c9e652173bd82c143449b901fbec22662ef3d37be99e9c436ea6b
 limits src/main.stet
   may read anything  // A list of examples may name a map anywhere.
   may edit $--draw
-  only src/main may use system.any_path
+  only src/list_reader may use system.any_path
 
 foreign src/old_rule sandboxed

@@ -5,16 +5,16 @@ import cli
 import file_details
 import io
 import system
-import ./board { Board, Square }
 import ./drawing
-import ./examples { Example }
-import ./listing { Entry }
+import ./examples
+import ./inputs { BadInput, Input, find_squares, map_input, read_input, read_map }
+import ./list_reader { BadLines }
+import ./listing
 import ./pairs { Pair }
 import ./report
 import ./sheet
 import ./signatures
 import ./surveys { Survey }
-import ./wordings { Wording }
 
 // Rules on who can see whom, and checks the rulebook's old rulings. A map is a text file with #
 // for a wall and . for an open square. Its top left square is A1.
@@ -49,50 +49,6 @@ Options is cli.Cli { command as "COMMAND" }
 CompareOptions is cli.Cli { draw as "--draw FILE" }
 PairOptions is cli.Cli { draw as "--draw FILE" }
 CheckOptions is cli.Cli { draw as "--draw FILE" }
-
-// A file, a square or a line of a list that can't be used.
-type BadInput { message: Text }
-
-// A message for each bad line of a list.
-type BadLines { messages: List<Text> }
-
-fn read_input(path: Path) -> Text {
-  io.read_text(path) catch e { fail BadInput { message: e.unquoted() } }
-}
-
-fn read_map(path: Path, name: Str) -> Board {
-  text = read_input(path)
-  Board.parse(text) catch e { fail BadInput { message: "{name}: {e}" } }
-}
-
-fn find_square(board: Board, name: Str) -> Square {
-  square = Square.from_name(name)
-    else fail BadInput { message: "'{name}' isn't the name of a square, such as C4" }
-
-  if not board.has(square) {
-    last = Square { x: board.width() - 1, y: board.height() - 1 }
-    fail BadInput { message: "{square} is off the map, which ends at {last}" }
-  }
-
-  if board.is_wall(square.x, square.y) { fail BadInput { message: "{square} is a wall" } }
-  square
-}
-
-fn find_squares(board: Board, first_name: Str, second_name: Str) -> (Square, Square) {
-  claim if succeeds {
-    Square.from_name(first_name) == result.0 and Square.from_name(second_name) == result.1
-  }
-
-  first = find_square(board, first_name)
-  second = find_square(board, second_name)
-  if first == second { fail BadInput { message: "both pieces are on {first}" } }
-  (first, second)
-}
-
-// A file that's being read, and what a message calls it.
-data Input { path: Path, title: Text }
-
-fn map_input(path: Path, name: Str) -> Input { Input { path, title: "the map {name}" } }
 
 // A drawing may only replace another drawing or an empty file.
 fn check_output(output: cli.File?, inputs: [Input]) {
@@ -201,123 +157,6 @@ fn compare(maps: [cli.File], options: CompareOptions) {
   io.with_stdout(add => report.write(surveys, options.summary, add))
 }
 
-// A list may name a map anywhere, as the command line may.
-fn listed_path(list: cli.File, map: Str) -> Path {
-  if map.starts_with("/") { return system.any_path(map) }
-  system.any_path("{list.setting().parent_folder()}/{map}")
-}
-
-fn read_listed_map(list: cli.File, map: Str) -> Frozen<Board> {
-  if map.is_empty() { fail BadInput { message: "the example has no map" } }
-  Frozen.of(read_map(listed_path(list, map), map))
-}
-
-// `names` are those of the lines so far, and `boards` are the maps that they've read.
-fn read_example(
-  list: cli.File,
-  line: Str,
-  line_index: Size,
-  edit names: Set<Text>,
-  edit boards: Map<Text, Frozen<Board>>,
-) -> Example {
-  claim if succeeds {
-    result.line_index == line_index
-      and result.is_read_from(line)
-      and boards.get(result.map) == result.board
-  }
-
-  // A board is only ever kept under the path that it was read by.
-  claim every map, board in boards {
-    (old boards).get(map) == board
-      or any read_listed_map(_, path) returned loaded { path == map and loaded == board }
-  }
-
-  entry = Entry.parse(line) else fail BadInput {
-    message: "expected five fields: name | map | first square | second square | ruling",
-  }
-
-  if entry.name.is_empty() { fail BadInput { message: "the example has no name" } }
-  if names.has(entry.name) {
-    fail BadInput { message: "the name '{entry.name}' is repeated" }
-  }
-
-  names.add(entry.name)
-
-  printed = Wording.from_words(entry.ruling) else {
-    known = Wording.all.map(wording => wording.words).join(", ")
-    fail BadInput { message: "unknown ruling '{entry.ruling}', expected one of: {known}" }
-  }
-
-  if not boards.has(entry.map) { boards[entry.map] = read_listed_map(list, entry.map) }
-  board = boards[entry.map]
-  (first, second) = find_squares(board, entry.first, entry.second)
-  Example { line_index, name: entry.name, map: entry.map, board, first, second, printed }
-}
-
-fn read_examples(list: cli.File, lines: [Str]) -> List<Example> {
-  claim if succeeds { examples.is_in_list_order(result, lines.size) }
-
-  // Each line that isn't ignored gives one example, in order, on the map that the line names.
-  claim if succeeds {
-    result.map(example => Int(example.line_index))
-      == range_list(0, lines.size).filter(at => not listing.is_ignored(lines[at]))
-  }
-
-  claim if succeeds {
-    every example in result {
-      example.line_index < lines.size and example.is_read_from(lines[example.line_index])
-    }
-  }
-
-  claim if succeeds {
-    every example in result {
-      any read_listed_map(_, map) returned board { map == example.map and board == example.board }
-    }
-  }
-
-  var found = List<Example>(), messages = List<Text>()
-  var names = Set<Text>(), boards = Map<Text, Frozen<Board>>()
-  for at, line in lines {
-    invariant examples.is_in_list_order(found, at)
-    invariant every map, board in boards {
-      any read_listed_map(_, path) returned loaded { path == map and loaded == board }
-    }
-
-    invariant every example in found {
-      any read_listed_map(_, path) returned loaded {
-        path == example.map and loaded == example.board
-      }
-    }
-
-    invariant if messages.is_empty() {
-      found.map(example => Int(example.line_index))
-        == range_list(0, at).filter(index => not listing.is_ignored(lines[index]))
-    }
-
-    if listing.is_ignored(line) {
-      if listing.looks_like_several(line) {
-        messages.push(
-          "{list}: line {at + 1}: the comment has a carriage return with text after it, "
-            + "which may hide an example"
-        )
-      }
-
-      continue
-    }
-
-    found.push(read_example(list, line, at, edit names, edit boards)) catch bad {
-      messages.push("{list}: line {at + 1}: {bad.message}")
-    }
-  }
-
-  if not messages.is_empty() { fail BadLines { messages } }
-  if found.is_empty() {
-    fail BadInput { message: "{list}: the list has no examples" }
-  }
-
-  found
-}
-
 // Returns true if every example is right.
 fn check(list: cli.File, options: CheckOptions) -> Bool {
   if options.summary and options.corrected {
@@ -326,11 +165,8 @@ fn check(list: cli.File, options: CheckOptions) -> Bool {
 
   text = read_input(list.path())
   lines = listing.lines(text)
-  found = read_examples(list, lines)
-
-  maps = Set.of(found.map(example => example.map))
-  var inputs = maps.map(map => map_input(listed_path(list, map), map))
-  inputs.push(Input { path: list.path(), title: "the list {list}" })
+  found = list_reader.read_examples(list, lines)
+  inputs = list_reader.files_read(list, found)
   check_output(options.draw, inputs)
   check_folder(options.draw)
 

@@ -1,5 +1,6 @@
 // These run `sight pair` and `sight compare` on a simulated machine.
 import server/scenarios { CommandResult, read_file, run_command, write_file }
+import ./board { Board }
 import ./figure_reader { read_figure }
 import ./model_report
 import ./samples { SmallMap }
