@@ -10,6 +10,7 @@ import ./inputs { BadInput, find_squares, map_input, read_input, read_map }
 import ./list_reader { BadLines }
 import ./listing
 import ./pairs { Pair }
+import ./printing { Printer }
 import ./report
 import ./saving
 import ./sheet
@@ -56,6 +57,8 @@ fn rule_on_pair(map: cli.File, first_name: Str, second_name: Str, options: PairO
   destination = approval.prepare()
 
   pair = Pair.judge(board, first, second)
+
+  printer = Printer.dies_on_closed_pipe
   if destination is some(file) {
     figure = if options.first_only {
       drawing.first_view_figure(board, pair)
@@ -63,7 +66,7 @@ fn rule_on_pair(map: cli.File, first_name: Str, second_name: Str, options: PairO
       drawing.figure(board, pair)
     }
 
-    file.save(add => add(figure.xml()))
+    file.save(printer, add => add(figure.xml()))
   }
 
   text = if options.first_only {
@@ -72,7 +75,7 @@ fn rule_on_pair(map: cli.File, first_name: Str, second_name: Str, options: PairO
     report.pair_text(board, pair)
   }
 
-  io.with_stdout(add => add(text))
+  printer.print(add => add(text))
 }
 
 fn compare(maps: [cli.File], options: CompareOptions) {
@@ -83,10 +86,12 @@ fn compare(maps: [cli.File], options: CompareOptions) {
 
   surveys = List.filled_by(maps.size, at => Survey("{maps[at]}", boards[at]))
 
-  // The drawing comes first, so that it's saved even if the report's reader stops early.
-  if destination is some(file) { file.save(add => sheet.write(surveys, add)) }
+  printer = Printer.dies_on_closed_pipe
 
-  io.with_stdout(add => report.write(surveys, options.summary, add))
+  // The drawing comes first, so that it's saved even if the report's reader stops early.
+  if destination is some(file) { file.save(printer, add => sheet.write(surveys, add)) }
+
+  printer.print(add => report.write(surveys, options.summary, add))
 }
 
 // Returns true if every example is right.
@@ -102,19 +107,16 @@ fn check(list: cli.File, options: CheckOptions) -> Bool {
 
   judgments = examples.judge_all(found)
 
-  // Printing by `write_stdout` lets a closed pipe end in 1, as other lost output does, and not 141.
+  // This command answers by its exit code, so a closed pipe ends in 1, as other lost output does.
+  printer = Printer.fails_on_closed_pipe
   if destination is some(file) {
-    if options.draw is some(name) and "{name}" is "/dev/stdout" | "/dev/fd/1" {
-      sheet.write_examples("{list}", judgments, part => io.write_stdout(part))
-    } else {
-      file.save(add => sheet.write_examples("{list}", judgments, add))
-    }
+    file.save(printer, add => sheet.write_examples("{list}", judgments, add))
   }
 
   if options.corrected {
-    io.write_stdout(examples.corrected_lines(lines, judgments).join("\n"))
+    printer.print(add => add(examples.corrected_lines(lines, judgments).join("\n")))
   } else {
-    report.write_examples("{list}", judgments, options.summary, part => io.write_stdout(part))
+    printer.print(add => report.write_examples("{list}", judgments, options.summary, add))
   }
 
   not judgments.any(judgment => judgment.is_wrong())

@@ -7,6 +7,7 @@ import cli
 import file_details
 import io
 import ./inputs { BadInput, Input }
+import ./printing { Printer }
 import ./signatures
 
 // There's no destination if --draw wasn't given.
@@ -38,15 +39,29 @@ pub fn Approval.prepare(take self) -> Destination? {
   destination
 }
 
-pub fn Destination.save(self, draw: fn(fn([u8]) fails io.Error) fails io.Error) {
+// A drawing for standard output is printed as the command's report is, by `printer`.
+pub fn Destination.save(self, printer: Printer, draw: fn(fn([u8]) fails io.Error) fails io.Error) {
   // Somebody may have saved a file of this name since the work began.
   @refuse_to_overwrite()
-  io.save_or_print(@file.path(), add => {
+  @write(printer, add => {
     draw(add)
 
     // A long page takes seconds to draw. Failing here still discards it.
     @refuse_to_overwrite()
   })
+}
+
+fn Destination.write<E>(
+  self,
+  printer: Printer,
+  fill: fn(fn([u8]) fails io.Error) fails E | io.Error,
+) {
+  // This goes by the name as it was typed, where a Path would take /dev/./stdout for /dev/stdout.
+  if stream_named("{@file}") == :printed {
+    printer.print(fill)
+  } else {
+    io.save_or_print(@file.path(), fill)
+  }
 }
 
 fn Destination.refuse_to_overwrite(self) {
@@ -76,16 +91,22 @@ fn is_replaceable(path: Path) -> Bool {
 
 // These are added to and not replaced, even if they lead to a file.
 fn is_standard_stream(path: Path) -> Bool {
-  if is_stream_name(path.display()) { return true }
+  if stream_named(path.display()) is not none { return true }
   if io.stat_no_follow(path)?.kind != :link { return false }
 
   // Another descriptor's link, such as /dev/fd/3, can't be read.
   target = file_details.link_target(path) catch io.Error { reason: :denied, .. } { return false }
-  is_stream_name(target.utf8_lossy())
+  stream_named(target.utf8_lossy()) is not none
 }
 
-table is_stream_name(name: Str) -> Bool {
-  "/dev/stdout" or "/dev/fd/1" or "/proc/self/fd/1" => true
-  "/dev/stderr" or "/dev/fd/2" or "/proc/self/fd/2" => true
-  else => false
+// How a drawing reaches a standard stream. One that's opened is like any other pipe, so if it's
+// closed, every command reports that under the name that was given.
+type Stream = printed | opened
+
+// `io.save_or_print` would print to the first two itself, but would always die on a closed pipe.
+table stream_named(name: Str) -> Stream? {
+  "/dev/stdout" or "/dev/fd/1"           => :printed
+  "/dev/stderr" or "/dev/fd/2"           => :opened
+  "/proc/self/fd/1" or "/proc/self/fd/2" => :opened
+  else                                   => none
 }

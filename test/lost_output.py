@@ -41,3 +41,7 @@ for command, on_closed_pipe in [
     # Under this name the stream is opened as any other pipe is, so no command is killed.
     arguments = [*command, "--draw", "/proc/self/fd/1"]
     assert ending(arguments, closed_pipe) == lost("/proc/self/fd/1", "it's closed"), arguments
+
+    # `io.save_or_print` prints to this one itself, so every command is killed, even `check`.
+    arguments = [*command, "--draw", "/dev/./stdout"]
+    assert ending(arguments, closed_pipe) == killed, arguments
