@@ -3,7 +3,7 @@ import markup
 import ./board { Board, Square, column_name }
 import ./lines { Corner, Line, Obstacle }
 import ./old_rule { OldRule }
-import ./pairs { Pair, View }
+import ./pairs { Pair, View, Views }
 import ./report
 
 // Sizes, in pixels.
@@ -66,38 +66,31 @@ fn plain_width(line: Str, size: Int) -> Int {
   (size * line.char_list().sum(letter => plain_room(letter))).ceil_div(100)
 }
 
-pub fn figure(board: Board, pair: Pair) -> Html {
+// The room that a figure's text needs between the margins.
+fn text_width(board: Board, pair: Pair, shown: Views, title: Str) -> Int {
   proved require pair.is_true_of(board)
 
-  titled_figure(board, pair, report.pair_title(pair))
-}
-
-pub fn titled_figure(board: Board, pair: Pair, title: Str) -> Html {
-  proved require pair.is_true_of(board)
-
-  lay_out(board, pair, [pair.forward, pair.back], title, title_width(title))
-}
-
-pub fn first_view_figure(board: Board, pair: Pair) -> Html {
-  proved require pair.is_true_of(board)
+  var width = title_width(title)
+  if shown == :both { return width }
 
   // One panel can be narrower than the key, a note or its own caption, so they're measured too.
-  title = report.first_view_title(pair)
-  var width =
-    max(title_width(title), label_room + title_width(report.view_title(pair.forward.ruling)))
+  width = max(width, label_room + title_width(report.view_title(pair.forward.ruling)))
   for line in [marks_key, lines_key] { width = max(width, plain_width(line, key_font_size)) }
   for note in report.one_way_notes(pair) { width = max(width, plain_width(note, font_size)) }
   for detail in report.view_details(board, pair.forward) {
     width = max(width, label_room + plain_width(detail, font_size))
   }
 
-  lay_out(board, pair, [pair.forward], title, width)
+  width
 }
 
-// The figure has a panel for each of `views`, and at least `text_width` between its margins.
-fn lay_out(board: Board, pair: Pair, views: [View], title: Str, text_width: Int) -> Html {
-  proved require every view in views { view.ruling.is_true_of(board) }
+// The figure has a panel for each view that's shown. Its title is the report's for those views,
+// unless it's given another.
+pub fn figure(board: Board, pair: Pair, shown: Views, other_title: Str? = none) -> Html {
+  proved require pair.is_true_of(board)
 
+  title: Text = other_title else report.pair_title(pair, shown)
+  views = pair.views(shown)
   window = Window.around(board, pair.first(), pair.second())
   notes = report.one_way_notes(pair)
   top = margin + (notes.size + 2) * text_line
@@ -115,7 +108,7 @@ fn lay_out(board: Board, pair: Pair, views: [View], title: Str, text_width: Int)
 
   last = views.size - 1
   key_top = top + last * down + panel_height
-  width = margin + max(last * across + panel_width, text_width + margin)
+  width = margin + max(last * across + panel_width, text_width(board, pair, shown, title) + margin)
   height = key_top + 2 * text_line
 
   """

@@ -5,7 +5,7 @@ import ./samples { AnyMap, at, courtyard }
 
 fn drawn(map: Str, first: Str, second: Str) -> Text {
   board = Board.parse(map)
-  figure(board, Pair.judge(board, at(first), at(second))).xml()
+  figure(board, Pair.judge(board, at(first), at(second)), :both).xml()
 }
 
 test "a figure has both views' lines, and says what the report does" {
@@ -99,7 +99,7 @@ fn are_apart(a: Area, b: Area) -> Bool {
 
 fn check_figure(board: Board, a: Square, b: Square) {
   pair = Pair.judge(board, a, b)
-  shown = read_figure(figure(board, pair).xml())
+  shown = read_figure(figure(board, pair, :both).xml())
   [first, second] = shown.panels else panic("not two panels")
   expect shown.heading == model_report.heading(board, a, b)
   check_panel(first, board, a, b)
@@ -131,7 +131,7 @@ fn check_lettering(shown: Figure) {
 
 // `both` is the pair's figure with both views.
 fn check_first_view(board: Board, pair: Pair, both: Figure) {
-  shown = read_figure(first_view_figure(board, pair).xml())
+  shown = read_figure(figure(board, pair, :first_only).xml())
   expect shown.heading == model_report.first_heading(board, pair.first(), pair.second())
   expect shown.panels == [both.panels[0]] and shown.legend == both.legend
   expect holds(shown.area, shown.panels[0].area)
@@ -187,8 +187,8 @@ test "a first view's text fits when long names push it past the key" {
   rows = List.filled(10_000, "{indent}...") + ending.lines().map(row => "{indent}{row}")
   board = Board.parse(rows.join("\n"))
   pair = Pair.judge(board, at("WC10001"), Square { x: 600 + across, y: 10_001 })
-  check_first_view(board, pair, read_figure(figure(board, pair).xml()))
-  expect read_figure(first_view_figure(board, pair).xml()).lettering.max_by(line => line.right)
+  check_first_view(board, pair, read_figure(figure(board, pair, :both).xml()))
+  expect read_figure(figure(board, pair, :first_only).xml()).lettering.max_by(line => line.right)
       is some(widest)
     and widest.right > 440.0
 }
@@ -201,8 +201,8 @@ test "a figure holds its whole title, and is otherwise the same" (letters: List<
   pair = Pair.judge(board, at("A1"), at(each("C2", "P2")))
   name = letters.map(letter => "{Char(letter)}").join("").repeat(1 + run % 8)
   title = "Page {name} (maps/hall.txt, A1 and C2): printed \"hidden\", should be \"visible\""
-  plain = read_figure(figure(board, pair).xml())
-  shown = read_figure(titled_figure(board, pair, title).xml())
+  plain = read_figure(figure(board, pair, :both).xml())
+  shown = read_figure(figure(board, pair, :both, title).xml())
   expect shown.heading[0] == title and shown.heading[1..] == plain.heading[1..]
   expect shown.panels == plain.panels and shown.legend == plain.legend
   expect shown.lettering.all(line => holds(shown.area, line))
@@ -211,7 +211,7 @@ test "a figure holds its whole title, and is otherwise the same" (letters: List<
 test "a title has room for a long run of any one character" {
   board = Board.parse("..")
   title = "a {"{Char(u8(each(32..=122)))}".repeat(300)}."
-  shown = read_figure(titled_figure(board, Pair.judge(board, at("A1"), at("B1")), title).xml())
+  shown = read_figure(figure(board, Pair.judge(board, at("A1"), at("B1")), :both, title).xml())
   expect shown.heading == [title] and holds(shown.area, shown.lettering[0])
 }
 
@@ -220,6 +220,6 @@ test "an ordinary title doesn't make a figure wider" {
   pair = Pair.judge(board, at("C4"), at("G5"))
   title =
     "Page 14 (maps/hall.txt, C4 and G5): printed \"only first sees\", should be \"neither sees\""
-  expect read_figure(titled_figure(board, pair, title).xml()).area
-    == read_figure(figure(board, pair).xml()).area
+  expect read_figure(figure(board, pair, :both, title).xml()).area
+    == read_figure(figure(board, pair, :both).xml()).area
 }

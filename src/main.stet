@@ -9,7 +9,7 @@ import ./examples
 import ./inputs { BadInput, find_squares, map_input, read_input, read_map }
 import ./list_reader { BadLines }
 import ./listing
-import ./pairs { Pair }
+import ./pairs { Pair, Views }
 import ./printing { Printer }
 import ./report
 import ./saving
@@ -57,25 +57,15 @@ fn rule_on_pair(map: cli.File, first_name: Str, second_name: Str, options: PairO
   destination = approval.prepare()
 
   pair = Pair.judge(board, first, second)
+  shown: Views = if options.first_only { :first_only } else { :both }
 
   printer = Printer.dies_on_closed_pipe
   if destination is some(file) {
-    figure = if options.first_only {
-      drawing.first_view_figure(board, pair)
-    } else {
-      drawing.figure(board, pair)
-    }
-
+    figure = drawing.figure(board, pair, shown)
     file.save(printer, add => add(figure.xml()))
   }
 
-  text = if options.first_only {
-    report.first_view_text(board, pair)
-  } else {
-    report.pair_text(board, pair)
-  }
-
-  printer.print(add => add(text))
+  printer.print(add => add(report.pair_text(board, pair, shown)))
 }
 
 fn compare(maps: [cli.File], options: CompareOptions) {

@@ -58,6 +58,16 @@ pub spec fn Pair.is_true_of(self, board: Board) -> Bool {
 pub fn Pair.first(self) -> Square { @forward.ruling.viewer }
 pub fn Pair.second(self) -> Square { @forward.ruling.target }
 
+// Which of a pair's views are printed and drawn.
+pub type Views = both | first_only
+
+pub fn Pair.views(self, shown: Views) -> List<View> {
+  match shown {
+    :both => [@forward, @back]
+    :first_only => [@forward]
+  }
+}
+
 pub fn Pair.needs_correcting(self) -> Bool {
   claim result
     == (@forward.old_sees != has_clear_line(@forward.ruling)

@@ -5,7 +5,7 @@ import ./board { Board }
 import ./examples { Judgment }
 import ./lines { Corner, Obstacle }
 import ./old_rule { OldRule }
-import ./pairs { OneWay, Pair, View, has_clear_line }
+import ./pairs { OneWay, Pair, View, Views, has_clear_line }
 import ./rulings { Ruling }
 import ./surveys { Survey }
 
@@ -37,7 +37,7 @@ fn write_section(heading: Str, board: Board, pairs: [Pair], add: fn([u8]) fails 
 
   if pairs.is_empty() { return }
   add("\n## {heading}\n")
-  for pair in pairs { add("\n{pair_text(board, pair)}") }
+  for pair in pairs { add("\n{pair_text(board, pair, :both)}") }
 }
 
 pub fn example_totals(judgments: [Judgment]) -> List<Text> {
@@ -74,8 +74,7 @@ fn write_example_section(heading: Str, judgments: [Judgment], add: fn([u8]) fail
 fn example_text(judgment: Judgment) -> Text {
   var text = "{example_title(judgment)}\n"
   if judgment.is_wrong() { text.add("  {old_rule_note(judgment)}\n") }
-  pair = judgment.pair
-  text + pair_details(judgment.example.board, pair, [pair.forward, pair.back])
+  text + pair_details(judgment.example.board, judgment.pair, :both)
 }
 
 pub fn example_title(judgment: Judgment) -> Text {
@@ -100,26 +99,20 @@ fn old_rule_note(judgment: Judgment) -> Str {
   }
 }
 
-pub fn pair_text(board: Board, pair: Pair) -> Text {
+pub fn pair_text(board: Board, pair: Pair, shown: Views) -> Text {
   proved require pair.is_true_of(board)
 
-  "{pair_title(pair)}\n{pair_details(board, pair, [pair.forward, pair.back])}"
-}
-
-pub fn first_view_text(board: Board, pair: Pair) -> Text {
-  proved require pair.is_true_of(board)
-
-  "{first_view_title(pair)}\n{pair_details(board, pair, [pair.forward])}"
+  "{pair_title(pair, shown)}\n{pair_details(board, pair, shown)}"
 }
 
 // All that's said about a pair below its title. A one-way sighting is always named, whichever of
 // the pair's views are shown.
-fn pair_details(board: Board, pair: Pair, views: [View]) -> Text {
-  proved require every view in views { view.ruling.is_true_of(board) }
+fn pair_details(board: Board, pair: Pair, shown: Views) -> Text {
+  proved require pair.is_true_of(board)
 
   var text = ""
   for note in one_way_notes(pair) { text.add("  {note}\n") }
-  for view in views {
+  for view in pair.views(shown) {
     text.add("  {view_title(view.ruling)}\n")
     for detail in view_details(board, view) { text.add("    {detail}\n") }
   }
@@ -127,20 +120,21 @@ fn pair_details(board: Board, pair: Pair, views: [View]) -> Text {
   text
 }
 
-pub fn pair_title(pair: Pair) -> Text {
-  spec stands = is_old_right(pair.forward) and is_old_right(pair.back)
-  claim result.ends_with(if stands { ": the old rulings stand" } else { ": needs correcting" })
+// The title goes by just the views that are shown.
+pub fn pair_title(pair: Pair, shown: Views) -> Text {
+  claim result.ends_with(match (shown, is_old_right(pair.forward), is_old_right(pair.back)) {
+    (:both, true, true) => ": the old rulings stand"
+    (:first_only, true, _) => ": the old ruling stands"
+    else => ": needs correcting"
+  })
 
-  outcome = if pair.needs_correcting() { "needs correcting" } else { "the old rulings stand" }
-  "{pair.first()} and {pair.second()}: {outcome}"
-}
+  (link, standing) = match shown {
+    :both => ("and", "the old rulings stand")
+    :first_only => ("looking at", "the old ruling stands")
+  }
 
-pub fn first_view_title(pair: Pair) -> Text {
-  spec stands = is_old_right(pair.forward)
-  claim result.ends_with(if stands { ": the old ruling stands" } else { ": needs correcting" })
-
-  outcome = if pair.forward.is_old_wrong() { "needs correcting" } else { "the old ruling stands" }
-  "{pair.first()} looking at {pair.second()}: {outcome}"
+  is_wrong = pair.views(shown).any(view => view.is_old_wrong())
+  "{pair.first()} {link} {pair.second()}: {if is_wrong { "needs correcting" } else { standing }}"
 }
 
 pub fn one_way_notes(pair: Pair) -> List<Text> {

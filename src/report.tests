@@ -20,7 +20,7 @@ test "every pair is put into the model's words, from either end" (map: SmallMap)
   for a in board.open_squares() {
     for b in board.open_squares() {
       if a != b {
-        expect pair_text(board, Pair.judge(board, a, b)) == model_report.pair(board, a, b)
+        expect pair_text(board, Pair.judge(board, a, b), :both) == model_report.pair(board, a, b)
       }
     }
   }
@@ -34,11 +34,11 @@ test "a first view is put into the model's words, which are those of the whole p
     for b in board.open_squares() {
       if a == b { continue }
       pair = Pair.judge(board, a, b)
-      text = first_view_text(board, pair)
+      text = pair_text(board, pair, :first_only)
       expect text == model_report.first_only(board, a, b)
 
       // Below the title, it only lacks the six lines of the view back.
-      whole = pair_text(board, pair).lines()
+      whole = pair_text(board, pair, :both).lines()
       expect text.lines()[1..] == whole[1..whole.size - 6]
     }
   }

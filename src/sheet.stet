@@ -34,7 +34,7 @@ pub fn write_examples(name: Str, judgments: [Judgment], add: fn([u8]) fails io.E
   for judgment in judgments {
     if not judgment.is_wrong() { continue }
     title = report.example_title(judgment)
-    add(drawing.titled_figure(judgment.example.board, judgment.pair, title).text())
+    add(drawing.figure(judgment.example.board, judgment.pair, :both, title).text())
   }
 }
 
@@ -51,6 +51,6 @@ fn write_section(title: Str, board: Board, pairs: [Pair], add: fn([u8]) fails io
   heading: Html = "<h2>{title}</h2>\n"
   add(heading.text())
   for pair in pairs {
-    if pair.needs_correcting() { add(drawing.figure(board, pair).text()) }
+    if pair.needs_correcting() { add(drawing.figure(board, pair, :both).text()) }
   }
 }
