@@ -104,7 +104,8 @@ fn check(list: cli.File, options: CheckOptions) -> Bool {
   }
 
   if options.corrected {
-    printer.print(add => add(examples.corrected_lines(lines, judgments).join("\n")))
+    corrected = examples.corrected_lines(lines, judgments).join("\n")
+    printer.print(add => add(corrected))
   } else {
     printer.print(add => report.write_examples("{list}", judgments, options.summary, add))
   }
