@@ -1,6 +1,10 @@
 // Draws a pair as an SVG figure, with a panel for each piece's view, or for just the first's.
+//
+// A figure's markup before its title has to match signatures.stet's copy, down to its spaces and
+// quotation marks, or --draw will refuse to replace the figure. Only digits may differ.
 import markup
 import ./board { Board, Square, column_name }
+import ./fonts { Font }
 import ./lines { Corner, Line, Obstacle }
 import ./old_rule { OldRule }
 import ./pairs { Pair, View, Views }
@@ -11,10 +15,11 @@ const cell = 40
 const margin = 16
 const label_room = 24
 const text_line = 18
-const caption_width = 400
+const least_panel_width = 400  // Room for a caption, unless its squares have very long names.
 const widest_side_by_side = 520
-const font_size = 13
-const key_font_size = 11
+
+// A caption has a title, a line for each corner and one for the old ruling.
+const caption_lines = 6
 
 const marks_key = "The dot is looking at the ring. The old rule stepped on the outlined squares."
 const lines_key = "Solid lines are clear, and dashed ones are blocked at the cross."
@@ -41,49 +46,6 @@ fn Window.center(self, square: Square) -> (Int, Int) {
   (@x(square.x) + cell / 2, @y(square.y) + cell / 2)
 }
 
-// Enough pixels for a character of a title, in the bold of a wide font.
-table title_room(letter: Char) -> Int {
-  ' ' or 'i' or 'j' or 'l' or 'I' or ',' or '.' or ':' or '/' => 6
-  'f' or 'r' or 't' or '(' or ')' or '"' or '-' => 8
-  'm' or 'w' or 'M' or 'W' => 16
-  'a'..='z' or '0'..='9'   => 10
-  'A'..='Z'                => 13
-  else                     => 17
-}
-
-fn title_width(title: Str) -> Int { title.char_list().sum(letter => title_room(letter)) }
-
-// Enough room for a character of the report's words, not in bold, as a percentage of the font size.
-table plain_room(letter: Char) -> Int {
-  ' ' or 'i' or 'j' or 'l' or ',' or '.' or ':' => 34
-  'f' or 'r' or 't' or '(' or ')' or '-' => 42
-  'm' or 'w' or 'M' or 'W'               => 100
-  'a'..='z' or '0'..='9'                 => 64
-  else                                   => 80
-}
-
-fn plain_width(line: Str, size: Int) -> Int {
-  (size * line.char_list().sum(letter => plain_room(letter))).ceil_div(100)
-}
-
-// The room that a figure's text needs between the margins.
-fn text_width(board: Board, pair: Pair, shown: Views, title: Str) -> Int {
-  proved require pair.is_true_of(board)
-
-  var width = title_width(title)
-  if shown == :both { return width }
-
-  // One panel can be narrower than the key, a note or its own caption, so they're measured too.
-  width = max(width, label_room + title_width(report.view_title(pair.forward.ruling)))
-  for line in [marks_key, lines_key] { width = max(width, plain_width(line, key_font_size)) }
-  for note in report.one_way_notes(pair) { width = max(width, plain_width(note, font_size)) }
-  for detail in report.view_details(board, pair.forward) {
-    width = max(width, label_room + plain_width(detail, font_size))
-  }
-
-  width
-}
-
 // The figure has a panel for each view that's shown. Its title is the report's for those views,
 // unless it's given another.
 pub fn figure(board: Board, pair: Pair, shown: Views, other_title: Str? = none) -> Html {
@@ -93,9 +55,12 @@ pub fn figure(board: Board, pair: Pair, shown: Views, other_title: Str? = none) 
   views = pair.views(shown)
   window = Window.around(board, pair.first(), pair.second())
   notes = report.one_way_notes(pair)
-  top = margin + (notes.size + 2) * text_line
-  panel_width = max(window.x(window.right), caption_width) + margin
-  panel_height = window.y(window.bottom) + 7 * text_line + margin
+
+  // The heading is the title and the notes. A blank line follows it, and each caption.
+  heading_lines = 1 + notes.size
+  top = margin + (heading_lines + 1) * text_line
+  panel_width = max(window.x(window.right), least_panel_width) + margin
+  panel_height = window.y(window.bottom) + (caption_lines + 1) * text_line + margin
 
   // The second panel goes beside the first, or below it if they're wide.
   across = if panel_width <= widest_side_by_side { panel_width } else { 0 }
@@ -109,19 +74,43 @@ pub fn figure(board: Board, pair: Pair, shown: Views, other_title: Str? = none) 
   last = views.size - 1
   key_top = top + last * down + panel_height
   width = margin + max(last * across + panel_width, text_width(board, pair, shown, title) + margin)
-  height = key_top + 2 * text_line
+  height = key_top + 2 * text_line  // The key has two lines.
 
+  // signatures.stet has a copy of this, as far as the title.
   """
     <svg xmlns="http://www.w3.org/2000/svg" width="{width}" height="{height}"
-      viewBox="0 0 {width} {height}" font-family="sans-serif" font-size="{font_size}">
+      viewBox="0 0 {width} {height}" font-family="sans-serif" font-size="{Font.detail.size}">
     <rect width="{width}" height="{height}" fill="#ffffff"/>
     {caption(title, notes, margin, margin + text_line)}
-    {panels}<g transform="translate({margin} {key_top})" font-size="{key_font_size}" fill="#666666">
+    {panels}<g transform="translate({margin} {key_top})" font-size="{Font.key.size}" fill="#666666">
     <text>{marks_key}</text>
     <text y="{text_line}">{lines_key}</text>
     </g>
     </svg>
     """
+}
+
+// The pixels that a figure's text needs between the margins.
+fn text_width(board: Board, pair: Pair, shown: Views, title: Str) -> Int {
+  proved require pair.is_true_of(board)
+
+  var width = Font.title.width(title)
+
+  // Two panels are wider than the key and the notes. They aren't widened for their captions, which
+  // can overrun `least_panel_width` by a few pixels some 600 columns out.
+  if shown == :both { return width }
+
+  for line in [marks_key, lines_key] { width = max(width, Font.key.width(line)) }
+  for note in report.one_way_notes(pair) { width = max(width, Font.detail.width(note)) }
+  max(width, label_room + caption_width(board, pair.forward))
+}
+
+fn caption_width(board: Board, view: View) -> Int {
+  proved require view.ruling.is_true_of(board)
+
+  var width = Font.title.width(report.view_title(view.ruling))
+  for detail in report.view_details(board, view) { width = max(width, Font.detail.width(detail)) }
+  width
 }
 
 fn panel(board: Board, window: Window, view: View) -> Html {
@@ -148,6 +137,7 @@ fn panel(board: Board, window: Window, view: View) -> Html {
     """
 }
 
+// The title's tag ends the markup that signatures.stet knows a figure by.
 fn caption(title: Str, details: [Text], x: Int, y: Int) -> Html {
   var parts: List<Html> = ["<text x='{x}' y='{y}' font-weight='bold'>{title}</text>"]
   for at, detail in details {

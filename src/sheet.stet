@@ -1,4 +1,7 @@
 // A printable page with a figure for each pair or example that needs correcting.
+//
+// A page's markup before its first heading's text has to match signatures.stet's copy, down to its
+// spaces and quotation marks, or --draw will refuse to replace the page. Only digits may differ.
 import io
 import markup
 import ./board { Board }
@@ -38,6 +41,7 @@ pub fn write_examples(name: Str, judgments: [Judgment], add: fn([u8]) fails io.E
   }
 }
 
+// Its opening tag ends the markup that signatures.stet knows a page by.
 fn summary(name: Str, totals: [Text]) -> Html {
   "\n<h1>{name}</h1><ul>{totals.map(line => list_item(line))}</ul>\n"
 }
