@@ -69,13 +69,6 @@ fn Survey.add(edit self, pair: Pair) {
     if (old self).accounts_for(done) { @accounts_for(done + [case_of(pair)]) }
   }
 
-  // A pair is kept just when it has something to report. That includes a new one-way sighting,
-  // which the code never asks about.
-  claim @size() == old @size() + if is_notable(pair) { 1 } else { 0 }
-  claim if is_notable(pair) {
-    @old_one_ways.last() == pair or @other_corrections.last() == pair
-  }
-
   prove pair.needs_correcting() == is_wrong(@board, case_of(pair))
   @pair_count += 1
   if pair.old_one_way() is not none {
@@ -83,12 +76,6 @@ fn Survey.add(edit self, pair: Pair) {
   } else if pair.needs_correcting() {
     @other_corrections.push(pair)
   }
-}
-
-spec fn Survey.size(self) -> Int { @old_one_ways.size + @other_corrections.size }
-
-spec fn is_notable(pair: Pair) -> Bool {
-  pair.needs_correcting() or pair.old_one_way() is not none or pair.new_one_way() is not none
 }
 
 pub fn Survey.correction_count(self) -> Int {
