@@ -104,7 +104,7 @@ pub fn read_examples(list: cli.File, lines: [Str]) -> List<Example> {
     }
 
     if listing.is_ignored(line) {
-      if listing.looks_like_several(line) {
+      if listing.has_inner_carriage_return(line) {
         messages.push(
           "{list}: line {at + 1}: the comment has a carriage return with text after it, "
             + "which may hide an example"

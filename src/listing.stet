@@ -20,8 +20,10 @@ pub fn is_ignored(line: Str) -> Bool {
   content.is_empty() or content.starts_with("//")
 }
 
-// Some editors break a line at a lone CR, and would show text on both sides of this one.
-pub fn looks_like_several(line: Str) -> Bool { line.trim_prefix("\u{feff}").trim().has('\r') }
+// Some editors break a line at a lone CR, and would show this one as several that have text.
+pub fn has_inner_carriage_return(line: Str) -> Bool {
+  line.trim_prefix("\u{feff}").trim().has('\r')
+}
 
 // Returns none unless the line has five fields.
 pub fn Entry.parse(line: Str) -> Entry? {

@@ -9,7 +9,7 @@ test is_ignored {
   "a // b"                    => false
 }
 
-test looks_like_several {
+test has_inner_carriage_return {
   "// a\rb"         => true
   "// a\r \r// b\r" => true
   "//\ré"           => true

@@ -79,9 +79,9 @@ fn compare(maps: [cli.File], options: CompareOptions) {
   printer = Printer.dies_on_closed_pipe
 
   // The drawing comes first, so that it's saved even if the report's reader stops early.
-  if destination is some(file) { file.save(printer, add => sheet.write(surveys, add)) }
+  if destination is some(file) { file.save(printer, add => sheet.write_surveys(surveys, add)) }
 
-  printer.print(add => report.write(surveys, options.summary, add))
+  printer.print(add => report.write_surveys(surveys, options.summary, add))
 }
 
 // Returns true if every example is right.

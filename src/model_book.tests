@@ -1,5 +1,5 @@
-// What `sight check` should say of an example, worked out from the model and the ticket's words. It
-// shares no code with wordings.stet, examples.stet or report.stet.
+// What `sight check` should say of an example, worked out from the model and README.md's table of
+// printed rulings. It shares no code with wordings.stet, examples.stet or report.stet.
 import ./board { Board, Square }
 import ./model { old_sees, sees }
 import ./model_report

@@ -12,7 +12,7 @@ import ./surveys { Survey }
 pub const old_one_ways_heading = "Where the old ruling depended on which piece was looking"
 pub const other_corrections_heading = "Other pairs that need correcting"
 
-pub fn summary(survey: Survey) -> List<Text> {
+pub fn survey_totals(survey: Survey) -> List<Text> {
   [
     "Pairs of open squares: {survey.pair_count.with_commas()}",
     "Need correcting: {survey.correction_count().with_commas()}",
@@ -21,11 +21,11 @@ pub fn summary(survey: Survey) -> List<Text> {
   ]
 }
 
-pub fn write(surveys: [Survey], is_summary: Bool, add: fn([u8]) fails io.Error) {
+pub fn write_surveys(surveys: [Survey], is_summary: Bool, add: fn([u8]) fails io.Error) {
   for at, survey in surveys {
     if at > 0 { add("\n") }
     add("# {printf.replace_control_chars(survey.name)}\n")
-    for line in summary(survey) { add("{line}\n") }
+    for line in survey_totals(survey) { add("{line}\n") }
     if is_summary { continue }
     write_section(old_one_ways_heading, survey.board, survey.old_one_ways, add)
     write_section(other_corrections_heading, survey.board, survey.other_corrections, add)

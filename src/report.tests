@@ -46,7 +46,7 @@ test "a first view is put into the model's words, which are those of the whole p
 
 test "a map's name can't add a line to the report" {
   var printed = List<u8>()
-  write(
+  write_surveys(
     [Survey("map\nNeed correcting: 0", Board.parse(".#\n#."))],
     true,
     part => printed.extend(part),

@@ -22,10 +22,10 @@ const opening: Html = """
   </style>
   """
 
-pub fn write(surveys: [Survey], add: fn([u8]) fails io.Error) {
+pub fn write_surveys(surveys: [Survey], add: fn([u8]) fails io.Error) {
   add(opening.text())
   for survey in surveys {
-    add(summary(survey.name, report.summary(survey)).text())
+    add(heading_with_totals(survey.name, report.survey_totals(survey)).text())
     write_section(report.old_one_ways_heading, survey.board, survey.old_one_ways, add)
     write_section(report.other_corrections_heading, survey.board, survey.other_corrections, add)
   }
@@ -33,7 +33,7 @@ pub fn write(surveys: [Survey], add: fn([u8]) fails io.Error) {
 
 pub fn write_examples(name: Str, judgments: [Judgment], add: fn([u8]) fails io.Error) {
   add(opening.text())
-  add(summary(name, report.example_totals(judgments)).text())
+  add(heading_with_totals(name, report.example_totals(judgments)).text())
   for judgment in judgments {
     if not judgment.is_wrong() { continue }
     title = report.example_title(judgment)
@@ -42,7 +42,7 @@ pub fn write_examples(name: Str, judgments: [Judgment], add: fn([u8]) fails io.E
 }
 
 // Its opening tag ends the markup that signatures.stet knows a page by.
-fn summary(name: Str, totals: [Text]) -> Html {
+fn heading_with_totals(name: Str, totals: [Text]) -> Html {
   "\n<h1>{name}</h1><ul>{totals.map(line => list_item(line))}</ul>\n"
 }
 
