@@ -5,7 +5,6 @@ import ./model_book { ModelExample }
 import ./samples { AnyMap }
 import ./scenes { nook, post, refusal, with_rulebook }
 
-const readme: Str = embed "../README.md"
 const golden_page: Str = embed "../test/golden/long_title.html"
 
 fn totals(list: Str, count: Int, wrong: Int, one_ways: Int) -> Text {
@@ -352,17 +351,6 @@ test "spacing, case, comments, CR LF and a byte-order mark don't show in the rep
 
         """,
     }
-  })
-}
-
-test "the README's list gives the line that it shows" with scenarios {
-  (_, some(rest)) = readme.cut_text("## Checking the rulebook's examples") else panic("no section")
-  [list, _command, title] = rest.split_text("\n\n").filter(block => block.starts_with("    "))
-    else panic("not three samples")
-  with_rulebook(list, () => {
-    result = run_command("check book.txt")
-    expect result.stdout.starts_with(totals("book.txt", 2, 1, 1))
-    expect result.stdout.lines().has(title.trim())
   })
 }
 

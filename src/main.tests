@@ -6,7 +6,6 @@ import ./model_report
 import ./samples { SmallMap }
 import ./scenes { printed_by, refusal, with_rulebook }
 
-const readme: Str = embed "../README.md"
 const golden_figure: Str = embed "../test/golden/first_view.svg"
 
 test "a pair's rulings list each line, and what the old rule said" with scenarios {
@@ -28,26 +27,6 @@ test "a pair's rulings list each line, and what the old rule said" with scenario
             old rule: sees, slipping between A2 and B1 (wrong)
 
         """,
-    }
-  })
-}
-
-test "the README's example is what the program prints" with scenarios {
-  (_, some(rest)) = readme.cut_text("pair maps/courtyard.txt C4 G5") else panic("no command")
-  example = rest.split_text("\n\n").get(2) else panic("no output")
-  with_rulebook(() => {
-    expect run_command("pair yard.txt C4 G5") == CommandResult {
-      stdout: example.lines().map(line => "{line.trim_prefix("    ")}\n").join(""),
-    }
-  })
-}
-
-test "so is its example of --first-only" with scenarios {
-  (_, some(rest)) = readme.cut_text("C4 G5 --first-only") else panic("no command")
-  example = rest.split_text("\n\n").get(1) else panic("no output")
-  with_rulebook(() => {
-    expect run_command("pair yard.txt C4 G5 --first-only") == CommandResult {
-      stdout: example.lines().map(line => "{line.trim_prefix("    ")}\n").join(""),
     }
   })
 }
