@@ -37,11 +37,11 @@
 - A map may have CR LF line ends, a byte-order mark, spaces after a row and blank lines at its end.
 
 ### Lists
-- A list is UTF-8. Tabs count as spaces in it, and any line may begin with a byte-order mark, as when
-  two lists have been joined.
+- A list is UTF-8. Tabs count as spaces in it, and any line may begin with a byte-order mark, as
+  when two lists have been joined.
 - A comment starts at its `//`. It may be indented, even by blank space that has a carriage return.
-- A listed map's path may be absolute, climb with `..` or go through a link. The list's folder is the
-  one in LIST as it was typed, even if LIST is a link.
+- A listed map's path may be absolute, climb with `..` or go through a link. The list's folder is
+  the one in LIST as it was typed, even if LIST is a link.
 - Names that differ in case are different. A name is taken by the first line of five fields that
   has it, even a bad one. Two examples may have the same position, and both count in the totals.
 - A bad line gets one reason, the first of: its fields, its name, its ruling, its map, its squares.
